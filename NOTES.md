@@ -1,0 +1,34 @@
+# Notes
+
+## Open questions
+- **What does a right answer earn if the tests didn't settle it?** The brief only rules out full credit. Here it's marked as a lucky guess, which ranks below every full credit and above a wrong answer.
+- **May anyone create an account?** Today they may, and start as a trainee. So someone could scout a line from a second account, which the instructor would see in the results. For a graded course, turn that off in share/joining.stet, and invite each trainee.
+- **Can the two ends be tested?** Not here. The exchange is known to have a tone, and the house is known to have none, since that's the fault that was reported.
+- **Is there more than one class?** Here there's one. Every instructor shares its exercises and sees all of its trainees.
+
+## Rules that always hold
+Who may see and do what:
+- A visitor sees only the forms for signing in, joining and choosing a password.
+- A trainee sees the exercises that have been opened, and their own work on them. They never see a draft.
+- A trainee never sees another trainee's tests, minutes or diagnosis, or whether they have any.
+- A trainee isn't shown the break until they've named a stretch, or the exercise has closed.
+- Only an instructor lays out, changes, opens, closes or deletes an exercise. Instructors see every break and everyone's work, so they can't test or diagnose.
+- An admin is an instructor who also gives out roles.
+
+The line:
+- Every line has exactly one break, on one of its stretches.
+- Points before the break always have a tone, and points after it never do.
+- Once an exercise is open, its line, its costs and its break never change.
+- An exercise goes from draft to open to closed, and never back.
+
+A trainee's work:
+- Nobody tests or diagnoses in someone else's name, or on an exercise that isn't open.
+- A test can't be taken back, by anyone.
+- Nobody is charged twice for the same point.
+- A diagnosis is final, and no test comes after it.
+- A diagnosis earns full credit only when the trainee's own tests leave one possible stretch, and they name it.
+
+## Other rules
+- A line has 1 to 20 test points, and each costs 1 to 480 whole minutes, whatever was tested before it.
+- While they work, a trainee sees their readings, but not which stretches are left. Working that out is the exercise.
+- A test told them nothing new if their earlier tests had already settled its result. Its minutes still count.
