@@ -1,0 +1,13 @@
+// What an exercise has besides its line.
+
+pub type Title = Text
+  where not it.is_blank() and it.char_count() <= 80, "Enter a title of up to 80 characters."
+
+// What the customer said when they reported the fault.
+pub type Report = Text where it.char_count() <= 500, "Keep the report to 500 characters."
+
+pub table Stage | label: Str {
+  draft         | "Draft"
+  open          | "Open"
+  closed        | "Closed"
+}
