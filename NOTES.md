@@ -33,3 +33,4 @@ A trainee's work:
 - While they work, a trainee sees their readings, but not which stretches are left. Working that out is the exercise.
 - A test told them nothing new if their earlier tests had already settled its result. Its minutes still count.
 - Par is what the best plan spends on this break. That plan has the fewest minutes on average over all the stretches, so luck can beat par. Where two tests are equally good, it takes the one nearer the exchange.
+- The points on a line need different names.

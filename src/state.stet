@@ -1,11 +1,13 @@
 // What the server saves, and the rules that it follows. Rows are held in memory, and each change is
 // synced to a log on disk before the reply is sent.
 import server/members
+import server/private_rows { Private }
 import server/saved_state
 import server/store
 import ../share/exercise { Report, Stage, Title }
 import ../share/line { Points }
 import ./roles { Role }
+import ./rules
 
 // A form shows the message that follows each `where`.
 pub type UserName = Text
@@ -17,6 +19,9 @@ pub type State {
   // By user id. Show these to others, and not email addresses.
   pub names: store.Table<Text, UserName> = store.Table(),
   pub exercises: store.Table<Text, Exercise> = store.Table(),  // by id
+
+  // The broken stretch, by its exercise's id, which is also its owner.
+  pub breaks: store.Table<Text, Private<Size>> = store.Table(),
 }
 
 pub State is store.Tables
@@ -39,22 +44,37 @@ pub State is saved_state.Stored {
   keeps_jobs = true
   staff_role = Role.instructor.rank()  // The lowest rank for an export that takes `Staff`.
 
-  // This runs after every change, whichever mutation, job or sign-up made it. If a rule is broken,
-  // nothing is saved.
+  // This runs after every change, and if a rule is broken, nothing is saved. Each `proved require`
+  // shows that no mutation can break its rule, including one that's added later.
   fn rules(before: State, after: State, edit tx: saved_state.Tx) {
-    // A new table won't compile until it's listed here. Give it a rule, or write `name: _`.
-    State { names, exercises } = after
+    // A new table won't compile until it's listed here. rules.stet covers those with a `_`.
+    State { names, exercises: _, breaks: _ } = after
+    is_instructor = tx.role >= Role.instructor.rank()
 
     only_own_name = names.all_changes(before.names, (member_id, _, _) => member_id == tx.user_id)
-    tx.guard_rule(
-      "only an instructor can set someone else's name",
-      only_own_name or tx.role >= Role.instructor.rank(),
-    )
+    tx.guard_rule("only an instructor can set someone else's name", only_own_name or is_instructor)
 
-    is_untouched = exercises.all_changes(before.exercises, (_, _, _) => false)
-    tx.guard_rule(
+    kept_authors = tx.keeps_rule(
       "only an instructor changes an exercise",
-      is_untouched or tx.role >= Role.instructor.rank(),
+      is_instructor or rules.exercises_are_untouched(before, after),
     )
+    proved require kept_authors
+
+    kept_lines = tx.keeps_rule(
+      "an opened line and its break never change",
+      rules.opened_lines_are_fixed(before, after),
+    )
+    proved require kept_lines
+
+    kept_stages =
+      tx.keeps_rule("an exercise never goes back a stage", rules.stages_go_forward(before, after))
+    proved require kept_stages
+  }
+
+  // These are tested on the rows that a release starts with, too.
+  fn invariants(before: State, after: State, edit checks: saved_state.Checks) {
+    kept_breaks =
+      checks.keeps_rule("every line has one break", rules.lines_have_a_break(before, after))
+    proved require kept_breaks
   }
 }

@@ -1,33 +1,74 @@
-// These tests break each rule in `State.rules` on purpose. The mutations never do, so nothing else
-// would notice if a rule were weakened or removed.
+// These tests break each rule on purpose. The mutations never do, so nothing else would notice if a
+// rule were weakened or removed.
 import ../share/line { points_costing }
 
-fn mill_lane(stage: Stage) -> Exercise {
-  Exercise { title: "Mill Lane", report: "", points: points_costing([5, 10, 20]), stage }
+// Saves a line of three points, with its break in stretch 2.
+fn put_line(edit db: State, id: Str, stage: Stage) {
+  db.exercises.put(id, Exercise {
+    title: "Mill Lane",
+    report: "",
+    points: points_costing([5, 10, 20]),
+    stage,
+  })
+
+  put_break(edit db, id, 2)
 }
 
-// Returns whether the rules let `user_id` make this edit, starting from a State that has one draft.
-fn is_allowed(user_id: Str, role: Int = 0, make_edit: fn(edit State)) -> Bool {
-  var before = State {}
-  before.exercises.insert("draft", mill_lane(:draft))
-  var after = copy before, tx = saved_state.fake_tx(user_id, Moment.epoch(), role)
+fn put_break(edit db: State, id: Str, broken: Size) { db.breaks.put(id, Private(id, broken)) }
+
+// There's an exercise at each stage, whose id is that stage's name.
+fn sample_state() -> State {
+  var db = State {}
+  for stage in Stage.all { put_line(edit db, stage.name, stage) }
+  db
+}
+
+// Ines is the only instructor.
+fn is_allowed(user_id: Str, make_edit: fn(edit State)) -> Bool {
+  role: Role = if user_id == "ines" { :instructor } else { :trainee }
+  before = sample_state()
+  var after = copy before, tx = saved_state.fake_tx(user_id, Moment.epoch(), role.rank())
   make_edit(edit after)
   saved_state.run_rules(before, after, edit tx)
-  tx.broken_rule is none  // It's an Error, whose text() is the rule's message, or else its name.
+  tx.broken_rule is none
 }
 
 test "only an instructor can set someone else's name" {
-  expect is_allowed("ann", current => current.names.put("ann", "Ann"))
-  expect not is_allowed("bo", current => current.names.put("ann", "Ann"))
-  expect is_allowed("bo", Role.instructor.rank(), current => current.names.put("ann", "Ann"))
+  expect is_allowed(each("ann", "ines"), db => db.names.put("ann", "Ann"))
+  expect not is_allowed("bo", db => db.names.put("ann", "Ann"))
 }
 
 test "only an instructor changes an exercise" {
-  expect is_allowed(
-    "ines",
-    Role.instructor.rank(),
-    current => current.exercises.put("new", mill_lane(:draft)),
-  )
-  expect not is_allowed("ann", current => current.exercises.put("new", mill_lane(:draft)))
-  expect not is_allowed("ann", current => current.exercises.remove("draft"))
+  who = each("ines", "ann")
+  expect is_allowed(who, db => put_line(edit db, "new", :draft)) == (who == "ines")
+  expect is_allowed(who, db => put_line(edit db, "open", :closed)) == (who == "ines")
+  expect is_allowed(who, db => put_break(edit db, "draft", 0)) == (who == "ines")
+  expect is_allowed(who, db => remove_line(edit db, "draft")) == (who == "ines")
+}
+
+fn remove_line(edit db: State, id: Str) {
+  db.exercises.remove(id)
+  db.breaks.remove(id)
+}
+
+test "an opened line and its break never change" {
+  id = each("draft", "open", "closed")
+  expect is_allowed("ines", db => put_break(edit db, id, 0)) == (id == "draft")
+  expect is_allowed("ines", db => change_cost(edit db, id)) == (id == "draft")
+}
+
+fn change_cost(edit db: State, id: Str) {
+  _ = db.exercises.update(id, row => { row.points[0].minutes = 6 })
+}
+
+test "an exercise never goes back a stage" {
+  expect not is_allowed("ines", db => put_line(edit db, each("open", "closed"), :draft))
+  expect not is_allowed("ines", db => put_line(edit db, "closed", :open))
+}
+
+test "every line has one break" {
+  expect is_allowed("ines", db => put_break(edit db, "draft", 3))
+  expect not is_allowed("ines", db => put_break(edit db, "draft", 4))
+  expect not is_allowed("ines", db => db.breaks.remove("draft"))
+  expect not is_allowed("ines", db => db.exercises.remove("draft"))
 }

@@ -1,0 +1,90 @@
+// How instructors lay out an exercise, open it and close it. They all share the same exercises.
+import calls { Edit, Seen }
+import unicode
+import server/backend { Staff, Tx, User }
+import server/private_rows { Private }
+import ../share/exercise { Report, Stage, Title }
+import ../share/line { Points }
+import ./access
+import ./state { Exercise, State }
+
+// All that an instructor decides about an exercise.
+pub data Design { title: Title, report: Report, points: Points, broken: Size }
+
+// An exercise as an instructor saw it. Opening or deleting it is refused if any of this has
+// changed.
+pub data Authored { key id: Text, design: Design, stage: Stage }
+
+export query one(staff: Staff, db: State, id: Text) -> Authored { load(db, staff, id) }
+
+// Saves a draft, and returns its id.
+export mutation create(_: Staff, edit db: State, edit tx: Tx, design: Design) -> Text {
+  id = tx.new_id()
+  if db.exercises.has(id) { panic("a new id is never in use") }
+  save_draft(edit db, id, design)
+  id
+}
+
+export mutation update(staff: Staff, edit db: State, id: Text, change: Edit<Design>) -> Design {
+  saved = load(db, staff, id)
+  if saved.stage != :draft {
+    fail calls.invalid(
+      "This exercise has been opened, so it can't be changed. Make a copy instead."
+    )
+  }
+
+  design = change.over(saved.design)
+  save_draft(edit db, id, design)
+  design
+}
+
+export mutation open(staff: Staff, edit db: State, seen: Seen<Authored>) {
+  saved = load(db, staff, seen.value.id)
+  if saved.stage != :draft { fail calls.invalid("This exercise has already been opened.") }
+  seen.check_unchanged(saved)
+  _ = db.exercises.update(saved.id, row => { row.stage = :open })
+}
+
+export mutation close(staff: Staff, edit db: State, id: Text) {
+  if load(db, staff, id).stage == :draft {
+    fail calls.invalid("This exercise hasn't been opened yet.")
+  }
+
+  _ = db.exercises.update(id, row => { row.stage = :closed })
+}
+
+export mutation delete(staff: Staff, edit db: State, seen: Seen<Authored>) {
+  id = seen.value.id
+  seen.check_unchanged(load(db, staff, id))
+  db.exercises.remove(id)
+  db.breaks.remove(id)
+}
+
+pub fn load(db: State, staff: Staff, id: Str) -> Authored {
+  user = User.of_staff(staff)
+  Exercise { title, report, points, stage } = access.exercise(db, user, id)
+  broken = access.broken_stretch(db, user, id) else panic("an instructor sees every break")
+  Authored { id, design: Design { title, report, points, broken }, stage }
+}
+
+fn save_draft(edit db: State, id: Str, design: Design) {
+  check_design(design)
+  Design { title, report, points, broken } = design
+  db.exercises.put(id, Exercise { title, report, points, stage: :draft })
+  db.breaks.put(id, Private(id, broken))
+}
+
+fn check_design(design: Design) {
+  Design { points, broken, .. } = design
+  if broken > points.size {
+    fail calls.invalid("Hide the break on one of the line's stretches.")
+  }
+
+  if Set.of(points.map(point => point.id)).size < points.size {
+    fail calls.invalid("The same point is on the line twice.")
+  }
+
+  if Set.of(points.map(point => unicode.name_key(point.name))).size < points.size {
+    fail calls.invalid("Give each point a different name, so that trainees can tell them apart.")
+  }
+}

@@ -1,0 +1,96 @@
+import server/scenarios { TestClient }
+import ../share/line { points_costing }
+import ./account { joined, signed_in }
+import ./exercises
+import ./main { play }
+import ./people { invited }
+
+// Every set of these points adds up to different minutes. Unless you say otherwise, the break is in
+// stretch D, between P3 and P4.
+pub fn mill_lane(broken: Size = 3) -> Design {
+  Design {
+    title: "Mill Lane",
+    report: "Dead since the storm.",
+    points: points_costing([4, 8, 32, 2, 16]),
+    broken,
+  }
+}
+
+pub fn as_it_is(instructor: TestClient, id: Str) -> Seen<Authored> {
+  Seen.of(instructor.send(Server.authoring.one(id)))
+}
+
+// Creates an exercise, opens it and returns its id.
+pub fn opened(instructor: TestClient, design: Design) -> Text {
+  id = instructor.send(Server.authoring.create(design))
+  instructor.send(Server.authoring.open(as_it_is(instructor, id)))
+  id
+}
+
+test "a trainee sees an exercise from when it's opened until it's deleted" with scenarios {
+  play(() => {
+    (ines, ann) = (signed_in("admin"), joined("ann"))
+    id = ines.send(Server.authoring.create(mill_lane()))
+    expect ann.send(Server.exercises.list()).is_empty()
+    expect ines.send(Server.authoring.close(id)) fails e
+      and e.message.contains("hasn't been opened")
+    ines.send(Server.authoring.open(as_it_is(ines, id)))
+    expect ann.send(Server.exercises.list()).map(it => it.stage) == [:open]
+    ines.send(Server.authoring.delete(as_it_is(ines, id)))
+    expect ann.send(Server.exercises.list()).is_empty()
+  })
+}
+
+test "an opened exercise can't be edited, and a closed one can't be reopened" with scenarios {
+  play(() => {
+    ines = signed_in("admin")
+    id = opened(ines, mill_lane())
+    moving = Server.authoring.update(id, Edit.of(mill_lane(), mill_lane(broken: 0)))
+    expect ines.send(moving) fails e and e.message.contains("can't be changed")
+    ines.send(Server.authoring.close(id))
+    expect ines.send(Server.authoring.open(as_it_is(ines, id))) fails e
+      and e.message.contains("already been opened")
+  })
+}
+
+test "a draft that a colleague has changed isn't opened, deleted or overwritten unseen"
+    with scenarios {
+  play(() => {
+    (ines, (omar, _)) = (signed_in("admin"), invited("omar", :instructor))
+    id = ines.send(Server.authoring.create(mill_lane()))
+    seen = as_it_is(ines, id)
+    _ = omar.send(Server.authoring.update(id, Edit.of(mill_lane(), mill_lane(broken: 0))))
+    late_edit = Server.authoring.update(id, Edit.of(mill_lane(), mill_lane(broken: 5)))
+    expect ines.send(late_edit) fails e and e.code == "changed_elsewhere"
+    expect ines.send(Server.authoring.open(seen)) fails e and e.code == "changed_elsewhere"
+    expect ines.send(Server.authoring.delete(seen)) fails e and e.code == "changed_elsewhere"
+  })
+}
+
+test "a line needs its break on it, and points that can be told apart" {
+  check_design(mill_lane(broken: each(0, 5)))
+  expect check_design(mill_lane(broken: 6)) fails e and e.message.contains("Hide the break")
+
+  var twins = mill_lane()
+  twins.points[1].name = "p1"
+  expect check_design(twins) fails e and e.message.contains("a different name")
+  twins.points[1].id = 0
+  expect check_design(twins) fails e and e.message.contains("twice")
+}
+
+test "a trainee can't read a design, or make any change to an exercise" with scenarios {
+  play(() => {
+    (ines, ann) = (signed_in("admin"), joined("ann"))
+    id = opened(ines, mill_lane())
+    seen = as_it_is(ines, id)
+    replies = [
+      ann.post_call(Server.authoring.one(id)),
+      ann.post_call(Server.authoring.create(mill_lane())),
+      ann.post_call(Server.authoring.update(id, Edit.of(mill_lane(), mill_lane()))),
+      ann.post_call(Server.authoring.open(seen)),
+      ann.post_call(Server.authoring.close(id)),
+      ann.post_call(Server.authoring.delete(seen)),
+    ]
+    expect replies.all(reply => reply.status() == 403)
+  })
+}
