@@ -60,10 +60,14 @@ export mutation delete(staff: Staff, edit db: State, seen: Seen<Authored>) {
   db.breaks.remove(id)
 }
 
-pub fn load(db: State, staff: Staff, id: Str) -> Authored {
-  user = User.of_staff(staff)
+fn load(db: State, staff: Staff, id: Str) -> Authored {
+  find(db, User.of_staff(staff), id) else panic("an instructor sees every break")
+}
+
+// Returns none if the break is hidden from this user.
+pub fn find(db: State, user: User, id: Str) -> Authored? {
   Exercise { title, report, points, stage } = access.exercise(db, user, id)
-  broken = access.broken_stretch(db, user, id) else panic("an instructor sees every break")
+  broken = try access.broken_stretch(db, user, id)
   Authored { id, design: Design { title, report, points, broken }, stage }
 }
 

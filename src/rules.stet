@@ -33,8 +33,7 @@ pub fn stages_go_forward(before: State, after: State) -> Bool {
 pub fn lines_have_a_break(before: State, after: State) -> Bool {
   after.exercises.all_changes(before.exercises, (id, was, now) => {
     was?.points.size == now?.points.size or has_a_break(after, id)
-  })
-    and after.breaks.all_changes(before.breaks, (id, _, _) => has_a_break(after, id))
+  }) and after.breaks.all_changes(before.breaks, (id, _, _) => has_a_break(after, id))
 }
 
 fn has_a_break(db: State, id: Str) -> Bool {

@@ -9,7 +9,9 @@ view HomeScreen() at "/" in Shell {
     <h1>"Exercises"</h1>
     if @listed.is_empty() { <p class="empty">"No faults have been reported"</p> }
     <ul class="list">
-      for exercise in @listed { <li>{exercise.title}</li> }
+      for exercise in @listed {
+        <li><a href="/exercises/{exercise.id}">{exercise.title}</a></li>
+      }
     </ul>
   </main>
 }

@@ -1,0 +1,82 @@
+// The drawing of a line, which runs across a wide screen and down a phone.
+import icons { Icon }
+import ../../share/line { Point }
+import ./pictures { Landmark, Picture }
+import ./wording { between, letter }
+
+// `tag` draws what sits on a stretch, and `detail` what goes under a point's name. `tones` has the
+// result at each point that has been tested.
+pub view Diagram(
+  points: [Point],
+  tones: Map<Int, Bool> = Map(),
+  broken: Int? = none,
+  tag: view(Int) = view(stretch) { <span class="tag">{letter(stretch)}</span> },
+  detail: view(Int, Point) = view(_, point) { <small class="muted">"{point.minutes} min"</small> },
+) {
+  <div class="diagram" role="group" aria-label="The line" tabindex="0">
+    <ol>
+      <Stop landmark={:exchange} name="Exchange" has_tone={true}>
+        <Stretch is_broken={broken == 0}>tag(0)</Stretch>
+      </Stop>
+      for i, point in points {
+        <Stop landmark={:point(point.kind)} name={point.name} has_tone={tones.get(i)}>
+          <div class="detail">detail(i, point)</div>
+          <Stretch is_broken={broken == i + 1}>tag(i + 1)</Stretch>
+        </Stop>
+      }
+      <Stop landmark={:house} name="House" has_tone={false}/>
+    </ol>
+  </div>
+}
+
+view Stop(landmark: Landmark, name: Str, has_tone: Bool?, children: view()) {
+  <li class="stop" class.live={has_tone == true} class.dead={has_tone == false}>
+    <div class="scenery"><Picture landmark={landmark}/></div>
+    <span class="terminal">
+      if has_tone is some(is_live) {
+        <Icon name={if is_live { icons.audio_lines } else { icons.x }}/>
+      }
+    </span>
+    <div class="caption">
+      <b>{name}</b>
+      if has_tone is some(is_live) {
+        <small class="reading">
+          if is_live { "Dial tone" } else { "No tone" }
+        </small>
+      }
+    </div>
+    children()
+  </li>
+}
+
+view Stretch(is_broken: Bool, children: view()) {
+  <div class="stretch" class.broken={is_broken}>
+    if is_broken {
+      <span class="spark" role="img" aria-label="The break"><Icon name={icons.zap}/></span>
+    }
+    children()
+  </div>
+}
+
+// A tag for a stretch that can be chosen.
+pub view StretchButton(points: [Point], stretch: Int, is_chosen: Bool, ...button) {
+  <button
+    type="button"
+    class="plain tag"
+    aria-label="Stretch {letter(stretch)}"
+    aria-pressed={is_chosen}
+    data-tip={between(points, stretch)}
+    ...
+  >
+    {letter(stretch)}
+  </button>
+}
+
+// A small picture of a line, for a list.
+pub view Skyline(points: [Point]) {
+  <div class="skyline">
+    <span><Picture landmark={:exchange}/></span>
+    for point in points { <span><Picture landmark={:point(point.kind)}/></span> }
+    <span><Picture landmark={:house}/></span>
+  </div>
+}

@@ -1,0 +1,15 @@
+// One exercise, as the server says that this person may see it.
+import ../../src/exercises
+import ./layout { Shell }
+import ./teaching { Teaching }
+
+view ExerciseScreen(id: Text) at "/exercises/{id}" in Shell {
+  live showing = await Server.exercises.show(id)
+
+  <main class="flow">
+    match @showing {
+      :teaching(authored) => <Teaching authored={authored}/>
+      :working => <p class="empty">"This exercise can't be worked on yet."</p>
+    }
+  </main>
+}
