@@ -1,3 +1,4 @@
+import test_tabs { css }
 import server/scenarios { TestClient }
 import ../share/line { points_costing }
 import ./account { joined, signed_in }
@@ -92,5 +93,79 @@ test "a trainee can't read a design, or make any change to an exercise" with sce
       ann.post_call(Server.authoring.delete(seen)),
     ]
     expect replies.all(reply => reply.status() == 403)
+  })
+}
+
+// ## Through the page
+
+test "an instructor lays out a line, hides the break, opens it and closes it"
+    with scenarios, test_tabs {
+  play(() => {
+    tab = signed_in("admin").open_tab("/new")
+    tab.type("Title", "Mill Lane")
+    for i, name in ["Corner", "Gate"] {
+      tab.click("Add a point")
+      tab.type("Name of point {i + 1}", name)
+      tab.type("Minutes at point {i + 1}", "{i * 7}")
+    }
+
+    tab.click("Save draft")
+    expect tab.is_visible("Enter 1 to 480 minutes.")
+    tab.type("Minutes at point 1", "15")
+    tab.click("Save draft")
+    expect tab.address() == "/new"  // The break hasn't been hidden yet.
+
+    tab.click("Stretch B")
+    tab.click("Save draft")
+    expect tab.is_visible("The break is in stretch B, between Corner and Gate.")
+    expect tab.texts(css(".detail")) == ["15 min", "7 min"]
+
+    tab.click("Open to trainees")
+    tab.click("Open it")
+    expect tab.texts(css("h1")) == ["Mill Lane Open"] and not tab.is_visible("Edit")
+    tab.click("Close exercise")
+    tab.click("Close it")
+    expect tab.texts(css("h1")) == ["Mill Lane Closed"]
+  })
+}
+
+test "a template's points can be put in another order" with scenarios, test_tabs {
+  play(() => {
+    tab = signed_in("admin").open_tab("/new")
+    tab.click("Start from Short drop")
+    tab.click("Move Street cabinet")
+    tab.press("down")
+    tab.press("enter")
+    expect tab.texts(css(".stop b"))
+      == ["Exchange", "Corner pole", "Street cabinet", "Garden pedestal", "House"]
+    expect tab.value("Minutes at point 1") == "25"
+  })
+}
+
+test "removing a point leaves the break where it was" with scenarios, test_tabs {
+  play(() => {
+    ines = signed_in("admin")
+    tab = ines.open_tab("/exercises/{ines.send(Server.authoring.create(mill_lane()))}/edit")
+    (number, place) =
+      each((1, "C, between P3 and P4"), (3, "C, between P2 and P4"), (4, "D, between P3 and P5"))
+    tab.click("Remove point {number}")
+    tab.click("Save draft")
+    expect tab.is_visible("The break is in stretch {place}.")
+  })
+}
+
+test "a copy is a draft of its own, which can be changed and deleted" with scenarios, test_tabs {
+  play(() => {
+    ines = signed_in("admin")
+    id = opened(ines, mill_lane())
+    tab = ines.open_tab("/exercises/{id}")
+    tab.click("Make a copy")
+    tab.click("Stretch A")
+    tab.click("Save draft")
+    expect tab.texts(css("h1")) == ["Mill Lane Draft"]
+    expect as_it_is(ines, id).value.design == mill_lane()
+    tab.click("Delete")
+    tab.click("Delete it")
+    expect tab.address() == "/" and ines.send(Server.exercises.list()).map(it => it.id) == [id]
   })
 }

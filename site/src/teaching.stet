@@ -1,6 +1,11 @@
 // An exercise as its instructors see it.
+import calls
+import icons { Icon }
+import router
+import widgets/dialog
 import ../../src/authoring { Authored }
 import ./diagram { Diagram }
+import ./parts { FaultReport, StageBadge }
 import ./wording { between, letter }
 
 pub view Teaching(authored: Authored) {
@@ -9,11 +14,59 @@ pub view Teaching(authored: Authored) {
   <title>{@design.title}</title>
   <header>
     <hgroup>
-      <h1>{@design.title}</h1>
+      <h1>{@design.title} " " <StageBadge stage={authored.stage}/></h1>
       <p>
         "The break is in stretch {letter(@design.broken)}, {between(@design.points, @design.broken)}."
       </p>
     </hgroup>
+    <Buttons authored={authored}/>
   </header>
+  <FaultReport report={@design.report}/>
   <Diagram points={@design.points} broken={@design.broken}/>
+  if authored.stage == :draft {
+    <p class="muted">"Trainees can't see this exercise until you open it."</p>
+  }
+}
+
+view Buttons(authored: Authored) {
+  live decision = calls.deciding_on(authored)
+
+  fn open() {
+    detail = "After that, its line, its costs and its break can't be changed."
+    if await dialog.confirm("Open this exercise?", detail: detail, accept: "Open it") {
+      await Server.authoring.open(@decision.seen)
+    }
+  }
+
+  fn close() {
+    detail = "Every trainee will be shown the break, and anyone who is still working won't be able to finish. It can't be reopened."
+    if await dialog.confirm("Close this exercise?", detail: detail, accept: "Close it") {
+      await Server.authoring.close(authored.id)
+    }
+  }
+
+  fn delete() {
+    if await dialog.confirm("Delete this exercise?", accept: "Delete it", is_destructive: true) {
+      await Server.authoring.delete(@decision.seen)
+      router.replace("/")
+    }
+  }
+
+  fn make_copy() {
+    id = await Server.authoring.create(authored.design)
+    router.push("/exercises/{id}/edit")
+  }
+
+  <div class="row">
+    <button class="ghost" on.click={await delete()}><Icon name={icons.trash_2}/>"Delete"</button>
+    <button class="ghost" on.click={await make_copy()}>
+      <Icon name={icons.files}/>"Make a copy"
+    </button>
+    if authored.stage == :draft {
+      <a class="button" href="/exercises/{authored.id}/edit"><Icon name={icons.pencil}/>"Edit"</a>
+      <button class="primary" on.click={await open()}>"Open to trainees"</button>
+    } else if authored.stage == :open {
+      <button on.click={await close()}><Icon name={icons.lock}/>"Close exercise"</button>
+    }
+  </div>
 }

@@ -1,0 +1,172 @@
+// The fields of an exercise's form, with a drawing that follows what's typed.
+import editing { Draft }
+import icons { Icon }
+import extra/sortable { Sortable }
+import ../../share/line { Kind, Point, Points, max_points }
+import ../../src/authoring { Design }
+import ./diagram { Diagram, Skyline, StretchButton }
+import ./layout { Field }
+import ./templates { Template }
+import ./wording { between, letter }
+
+pub view DesignFields(edit design: Draft<Design>) {
+  live points = @design.points.map(point => sketch(point))
+
+  // The break stays on the same length of cable, though that may now have another letter.
+  fn remove_point(index: Int) {
+    _ = @design.points.remove(index)
+    if @design.broken.value() is some(broken) and broken > index { @design.broken.set(broken - 1) }
+  }
+
+  fn move_point(move: sortable.Move<Int>) {
+    moved = @design.points.remove(move.from.index)
+    @design.points.insert(move.to.index, moved)
+  }
+
+  fn add_point() {
+    edit point = @design.points.add()
+    point.id.set(Random.below(1 << 50))
+    point.kind.set(:pole)
+  }
+
+  <div class="about">
+    <Field
+      label="Title"
+      value={edit @design.title}
+      placeholder="No dial tone at 12 Mill Lane"
+      required
+    />
+    <Field
+      label="Fault report (optional)"
+      value={edit @design.report}
+      placeholder="What the customer said"
+    />
+  </div>
+  <hgroup>
+    <h2>"Test points"</h2>
+    <p>
+      "List them from the exchange to the house, with the minutes that each takes to reach and test."
+    </p>
+  </hgroup>
+  if @points.is_empty() {
+    <Templates on.choose={@design.points.set(value)}/>
+  } else {
+    <Sortable
+      items={@points}
+      id={point => point.id}
+      name={point => point.name}
+      label="Test points"
+      by_handle_only
+      on.move={move_point(value)}
+    >
+      view row(point) {
+        if @points.find_where(it => it.id == point.id) is some(i) {
+          <PointFields point={edit @design.points[i]} number={i + 1} on.remove={remove_point(i)}/>
+        }
+      }
+    </Sortable>
+  }
+  <div class="row">
+    <button type="button" disabled={@points.size >= max_points} on.click={add_point()}>
+      <Icon name={icons.plus}/>"Add a point"
+    </button>
+    <small class="muted">"{@points.size} of {max_points} points"</small>
+  </div>
+  if not @points.is_empty() {
+    <BreakField points={@points} broken={edit @design.broken}/>
+  }
+}
+
+// Fills in whatever hasn't been typed yet, so that the point can be drawn.
+fn sketch(point: Draft<Point>) -> Point {
+  Point {
+    id: point.id.value() else 0,
+    name: point.name.value() else "Unnamed",
+    kind: point.kind.value() else :pole,
+    minutes: point.minutes.value() else 1,
+  }
+}
+
+view Templates(on.choose: Points) {
+  <div class="columns">
+    for template in Template.all key template {
+      <button
+        type="button"
+        class="plain template"
+        aria-label="Start from {template.label}"
+        on.click={on.choose(template.points())}
+      >
+        <Skyline points={template.points()}/>
+        <span>"Start from " <b>{template.label}</b></span>
+      </button>
+    }
+  </div>
+}
+
+view PointFields(edit point: Draft<Point>, number: Int, on.remove) {
+  <div class="point">
+    <div class="name">
+      <input
+        aria-label="Name of point {number}"
+        placeholder="Name"
+        value={edit @point.name}
+        required
+      />
+    </div>
+    <select aria-label="Kind of point {number}" value={edit @point.kind}>
+      for kind in Kind.all key kind { <option value={kind.name}>{kind.label}</option> }
+    </select>
+    <div>
+      <div class="input">
+        <input
+          aria-label="Minutes at point {number}"
+          inputmode="numeric"
+          value={edit @point.minutes}
+          required
+        />
+        <span>"min"</span>
+      </div>
+    </div>
+    <button
+      type="button"
+      class="ghost icon"
+      aria-label="Remove point {number}"
+      on.click={on.remove()}
+    >
+      <Icon name={icons.trash_2}/>
+    </button>
+  </div>
+}
+
+view BreakField(points: [Point], edit broken: Draft<Size>) {
+  live chosen = @broken.value()
+
+  <div class="row">
+    <hgroup>
+      <h2>"The break"</h2>
+      <p role="status">
+        if @chosen is some(stretch) {
+          "It's hidden in stretch {letter(stretch)}, {between(points, stretch)}."
+        } else {
+          "Choose a stretch's letter to hide the break there."
+        }
+      </p>
+    </hgroup>
+    <button type="button" class="end" on.click={@broken.set(Random.below(points.size + 1))}>
+      <Icon name={icons.dices}/>"Pick at random"
+    </button>
+  </div>
+  <div class="drawing" tabindex="-1" form-part={edit @broken}>
+    <Diagram points={points} broken={@chosen}>
+      view tag(stretch) {
+        <StretchButton
+          points={points}
+          stretch={stretch}
+          is_chosen={@chosen == stretch}
+          on.click={@broken.set(stretch)}
+        />
+      }
+      view detail(_, _) {}
+    </Diagram>
+  </div>
+}
