@@ -34,3 +34,4 @@ A trainee's work:
 - A test told them nothing new if their earlier tests had already settled its result. Its minutes still count.
 - Par is what the best plan spends on this break. That plan has the fewest minutes on average over all the stretches, so luck can beat par. Where two tests are equally good, it takes the one nearer the exchange.
 - The points on a line need different names.
+- An exercise can be deleted only until a trainee has tested or diagnosed on it. Each trainee gets one attempt, so to run it again, make a copy.

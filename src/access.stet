@@ -4,7 +4,8 @@ import calls
 import server/backend { User }
 import server/private_rows
 import ./roles { Role }
-import ./state { Exercise, State }
+import ./search { Reading }
+import ./state { Attempt, Exercise, State }
 
 fn is_instructor(user: User) -> Bool { user.role >= Role.instructor.rank() }
 
@@ -30,4 +31,42 @@ pub fn broken_stretch(db: State, user: User, id: Str) -> Size? {
   if not is_instructor(user) { return none }
   stored = try db.breaks.get(id)
   stored.read(private_rows.read_as(id))
+}
+
+// Returns the exercise if the user may test and diagnose on it now.
+pub fn exercise_to_work_on(db: State, user: User, id: Str) -> Exercise {
+  saved = exercise(db, user, id)
+  if is_instructor(user) {
+    fail calls.forbidden("Instructors can see the break, so only trainees can look for it.")
+  }
+
+  if saved.stage != :open {
+    fail calls.invalid("Your instructor has closed this exercise.")
+  }
+
+  if own_attempt(db, user, id).named is not none {
+    fail calls.invalid("You've already named a stretch, and a diagnosis is final.")
+  }
+
+  saved
+}
+
+// This tells which side of a point the break is on, so whoever calls it has to charge for the test.
+pub fn reading_at(db: State, id: Str, point: Size) -> Reading {
+  stored = db.breaks.get(id) else panic("every line has a break")
+  broken = stored.read(private_rows.read_as(id)) else panic("a break belongs to its exercise")
+  search.take_reading(point, broken)
+}
+
+// Returns none if that trainee hasn't started, or if the user may not know whether they have.
+pub fn attempt(db: State, user: User, id: Str, trainee_id: Str) -> Attempt? {
+  claim if result is not none { trainee_id == user.id or user.role >= Role.instructor.rank() }
+
+  if trainee_id != user.id and not is_instructor(user) { return none }
+  stored = try db.attempts.get((id, trainee_id))
+  stored.read(private_rows.read_as(trainee_id)) else panic("an attempt belongs to its trainee")
+}
+
+pub fn own_attempt(db: State, user: User, id: Str) -> Attempt {
+  attempt(db, user, id, user.id) else Attempt {}
 }

@@ -2,18 +2,20 @@ import server/access_test { Customer }
 import server/scenarios { anonymous }
 import server/two_worlds
 import ./account { joined, signed_in }
+import ./authoring { mill_lane, opened }
+import ./fieldwork { work }
 import ./main { play }
 import ./people { invited }
 
 // This fails if a user can see or change what's another's, or use what's only for staff. It finds
-// each export by itself, so keep it when you replace the example. If the app is meant to share
-// something, list that here.
+// each export by itself. All trainees share the opened exercises.
 test "each route keeps users apart" with scenarios {
   set_time_limit(5m)
   access_test.run(play, set_up_users, [
     :shared("/_calls/account/join"),
     :shared("/_calls/reset/*"),
     :shared("/_calls/exercises/*"),
+    :shared_input("/_calls/fieldwork/*", "id"),
   ])
 }
 
@@ -46,6 +48,8 @@ fn set_up_users(name: Str) -> Customer {
   expect signed_out.post("/_calls/sign_out", "").status() == 204
   ((clerk, _), (leaver, leaver_id)) =
     (invited("clerk-{name}", :instructor), invited("left-{name}", :instructor))
+  work(user, opened(admin, mill_lane()), [2], named: 3)
+  work(user, opened(admin, mill_lane()), [1])
   Customer {
     people: [user],
     staff: [copy admin, copy clerk],  // They may see every user's data.

@@ -56,6 +56,10 @@ export mutation close(staff: Staff, edit db: State, id: Text) {
 export mutation delete(staff: Staff, edit db: State, seen: Seen<Authored>) {
   id = seen.value.id
   seen.check_unchanged(load(db, staff, id))
+  if db.attempts.count_under(id) > 0 {
+    fail calls.invalid("A trainee has started on this exercise, so it can only be closed.")
+  }
+
   db.exercises.remove(id)
   db.breaks.remove(id)
 }

@@ -17,8 +17,14 @@ import ./people
 import ./routes
 import ./state { database }
 
-// Only these can look at a break. This doesn't cover a copy of one.
-claim never uses private_rows.read_as except [access.broken_stretch, state.State.invariants]
+// Only these can look at a break or at a trainee's tests. This doesn't cover a copy of one.
+claim never uses private_rows.read_as except [
+  access.attempt,
+  access.broken_stretch,
+  access.reading_at,
+  state.State.rules,
+  state.State.invariants,
+]
 
 fn main() {
   system.private_file_modes()  // so that this machine's other users can't read what it saves

@@ -1,6 +1,6 @@
 // The rules that state.stet holds every change to. Each looks only at the rows that have changed.
-import server/private_rows
-import ./state { Exercise, State }
+import server/private_rows { Private }
+import ./state { Attempt, Exercise, State }
 
 // ## Exercises
 
@@ -44,4 +44,57 @@ fn has_a_break(db: State, id: Str) -> Bool {
 fn break_in(db: State, id: Str) -> Size? {
   stored = try db.breaks.get(id)
   stored.read(private_rows.read_as(id))
+}
+
+// ## Attempts
+
+pub fn only_own_work(before: State, after: State, user_id: Str, is_instructor: Bool) -> Bool {
+  after.attempts.all_changes(before.attempts, ((id, trainee_id), _, now) => {
+    is_own = trainee_id == user_id and now?.owner == user_id
+    is_own and not is_instructor and before.exercises.get(id)?.stage == :open
+  })
+}
+
+pub fn work_is_kept(before: State, after: State) -> Bool {
+  after.attempts.all_changes(
+    before.attempts,
+    (_, was, now) => follows_from(work_in(now), work_in(was)),
+  )
+    and after.exercises.all_changes(before.exercises, (id, _, now) => {
+      now is not none or after.attempts.count_under(id) == 0
+    })
+}
+
+fn follows_from(now: Attempt, was: Attempt) -> Bool {
+  if was.named is not none { return now == was }
+  now.readings.size >= was.readings.size and now.readings[..was.readings.size] == was.readings
+}
+
+pub fn readings_are_true(before: State, after: State) -> Bool {
+  after.attempts.all_changes(before.attempts, ((id, _), was, now) => {
+    exercise = after.exercises.get(id) else return false
+    broken = break_in(after, id)
+    work_in(now).readings.all(reading => {
+      work_in(was).readings.has(reading)
+        or (broken is some(stretch)
+          and reading.point < exercise.points.size
+          and reading.has_tone == (reading.point < stretch))
+    })
+  })
+}
+
+pub fn points_are_tested_once(before: State, after: State) -> Bool {
+  after.attempts.all_changes(before.attempts, (_, was, now) => {
+    has_repeat(work_in(was)) or not has_repeat(work_in(now))
+  })
+}
+
+fn has_repeat(attempt: Attempt) -> Bool {
+  attempt.readings.any(reading => attempt.readings.count(other => other.point == reading.point) > 1)
+}
+
+// A missing row counts as no work.
+fn work_in(row: Private<Attempt>?) -> Attempt {
+  stored = row else return Attempt {}
+  stored.read(private_rows.read_as(stored.owner)) else Attempt {}
 }

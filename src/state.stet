@@ -8,12 +8,16 @@ import ../share/exercise { Report, Stage, Title }
 import ../share/line { Points }
 import ./roles { Role }
 import ./rules
+import ./search { Reading }
 
 // A form shows the message that follows each `where`.
 pub type UserName = Text
   where not it.is_blank() and it.char_count() <= 100, "Enter a name of up to 100 characters."
 
 pub data Exercise { title: Title, report: Report, points: Points, stage: Stage = :draft }
+
+// One trainee's work on one exercise. `named` is the stretch that they diagnosed, once they have.
+pub data Attempt { readings: List<Reading> = [], named: Size? = none }
 
 pub type State {
   // By user id. Show these to others, and not email addresses.
@@ -22,6 +26,9 @@ pub type State {
 
   // The broken stretch, by its exercise's id, which is also its owner.
   pub breaks: store.Table<Text, Private<Size>> = store.Table(),
+
+  // By exercise and trainee. The trainee owns it.
+  pub attempts: store.Table<(Text, Text), Private<Attempt>> = store.Table(),
 }
 
 pub State is store.Tables
@@ -48,7 +55,7 @@ pub State is saved_state.Stored {
   // shows that no mutation can break its rule, including one that's added later.
   fn rules(before: State, after: State, edit tx: saved_state.Tx) {
     // A new table won't compile until it's listed here. rules.stet covers those with a `_`.
-    State { names, exercises: _, breaks: _ } = after
+    State { names, exercises: _, breaks: _, attempts: _ } = after
     is_instructor = tx.role >= Role.instructor.rank()
 
     only_own_name = names.all_changes(before.names, (member_id, _, _) => member_id == tx.user_id)
@@ -69,6 +76,16 @@ pub State is saved_state.Stored {
     kept_stages =
       tx.keeps_rule("an exercise never goes back a stage", rules.stages_go_forward(before, after))
     proved require kept_stages
+
+    kept_workers = tx.keeps_rule(
+      "only its trainee adds to an attempt, while the exercise is open",
+      rules.only_own_work(before, after, tx.user_id, is_instructor),
+    )
+    proved require kept_workers
+
+    kept_work =
+      tx.keeps_rule("no test or diagnosis is taken back", rules.work_is_kept(before, after))
+    proved require kept_work
   }
 
   // These are tested on the rows that a release starts with, too.
@@ -76,5 +93,17 @@ pub State is saved_state.Stored {
     kept_breaks =
       checks.keeps_rule("every line has one break", rules.lines_have_a_break(before, after))
     proved require kept_breaks
+
+    kept_readings = checks.keeps_rule(
+      "there's a tone before the break, and none after it",
+      rules.readings_are_true(before, after),
+    )
+    proved require kept_readings
+
+    kept_charges = checks.keeps_rule(
+      "nobody is charged twice for a point",
+      rules.points_are_tested_once(before, after),
+    )
+    proved require kept_charges
   }
 }

@@ -1,6 +1,7 @@
 // These tests break each rule on purpose. The mutations never do, so nothing else would notice if a
 // rule were weakened or removed.
 import ../share/line { points_costing }
+import ./search { readings_at }
 
 // Saves a line of three points, with its break in stretch 2.
 fn put_line(edit db: State, id: Str, stage: Stage) {
@@ -16,11 +17,28 @@ fn put_line(edit db: State, id: Str, stage: Stage) {
 
 fn put_break(edit db: State, id: Str, broken: Size) { db.breaks.put(id, Private(id, broken)) }
 
-// There's an exercise at each stage, whose id is that stage's name.
+// There's an exercise at each stage, whose id is that stage's name. On the open one, Ann has
+// tested point 0, and Bo has tested it and then named stretch 1.
 fn sample_state() -> State {
   var db = State {}
   for stage in Stage.all { put_line(edit db, stage.name, stage) }
+  put_work(edit db, "open", "ann", [0])
+  put_work(edit db, "open", "bo", [0], named: 1)
   db
+}
+
+fn put_work(
+  edit db: State,
+  id: Str,
+  trainee: Str,
+  tested: [Size],
+  named: Size? = none,
+  broken: Size = 2,
+) {
+  db.attempts.put((id, trainee), Private(trainee, Attempt {
+    readings: readings_at(tested, broken),
+    named,
+  }))
 }
 
 // Ines is the only instructor.
@@ -71,4 +89,38 @@ test "every line has one break" {
   expect not is_allowed("ines", db => put_break(edit db, "draft", 4))
   expect not is_allowed("ines", db => db.breaks.remove("draft"))
   expect not is_allowed("ines", db => db.exercises.remove("draft"))
+}
+
+test "only its trainee adds to an attempt, while the exercise is open" {
+  expect is_allowed(
+    "ann",
+    db => put_work(edit db, "open", "ann", [0, 2], named: each(none, some(1))),
+  )
+  expect not is_allowed(each("bo", "ines"), db => put_work(edit db, "open", "ann", [0, 2]))
+  expect not is_allowed("ines", db => put_work(edit db, "open", "ines", [0]))
+  expect not is_allowed("ann", db => put_work(edit db, each("draft", "closed"), "ann", [0]))
+}
+
+test "no test or diagnosis is taken back" {
+  expect not is_allowed("ann", db => db.attempts.remove(("open", "ann")))
+  expect not is_allowed("ann", db => put_work(edit db, "open", "ann", []))
+  expect not is_allowed("ann", db => put_work(edit db, "open", "ann", [1, 0]))
+  expect not is_allowed(
+    "bo",
+    db => put_work(edit db, "open", "bo", [0], named: each(none, some(2))),
+  )
+  expect not is_allowed("bo", db => put_work(edit db, "open", "bo", [0, 1], named: 1))
+  expect not is_allowed("ines", db => remove_line(edit db, "open"))
+}
+
+test "there's a tone before the break, and none after it" {
+  expect not is_allowed(
+    "ann",
+    db => put_work(edit db, "open", "ann", [0, 1, 2], broken: each(1, 3)),
+  )
+  expect not is_allowed("ann", db => put_work(edit db, "open", "ann", [0, 3]))
+}
+
+test "nobody is charged twice for a point" {
+  expect not is_allowed("ann", db => put_work(edit db, "open", "ann", [0, 1, 0]))
 }

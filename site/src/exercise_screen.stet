@@ -2,6 +2,7 @@
 import ../../src/exercises
 import ./layout { Shell }
 import ./teaching { Teaching }
+import ./working { Working }
 
 view ExerciseScreen(id: Text) at "/exercises/{id}" in Shell {
   live showing = await Server.exercises.show(id)
@@ -9,7 +10,7 @@ view ExerciseScreen(id: Text) at "/exercises/{id}" in Shell {
   <main class="flow">
     match @showing {
       :teaching(authored) => <Teaching authored={authored}/>
-      :working => <p class="empty">"This exercise can't be worked on yet."</p>
+      :working(job) => <Working job={job}/>
     }
   </main>
 }

@@ -12,4 +12,8 @@ pub fn between(points: [Point], stretch: Int) -> Text {
   "between {near} and {far}"
 }
 
+pub fn outcome(has_tone: Bool) -> Str {
+  if has_tone { "Dial tone" } else { "No tone" }
+}
+
 expect letter(0) == "A" and letter(line.max_points) == "U"
