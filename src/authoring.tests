@@ -103,6 +103,8 @@ test "an instructor lays out a line, hides the break, opens it and closes it"
   play(() => {
     tab = signed_in("admin").open_tab("/new")
     tab.type("Title", "Mill Lane")
+    tab.click("Save draft")
+    expect tab.screen().contains("A line has 1 to 20 test points.")
     for i, name in ["Corner", "Gate"] {
       tab.click("Add a point")
       tab.type("Name of point {i + 1}", name)
@@ -113,7 +115,7 @@ test "an instructor lays out a line, hides the break, opens it and closes it"
     expect tab.is_visible("Enter 1 to 480 minutes.")
     tab.type("Minutes at point 1", "15")
     tab.click("Save draft")
-    expect tab.address() == "/new"  // The break hasn't been hidden yet.
+    expect tab.address() == "/new" and tab.is_visible("This is required.")  // There's no break yet.
 
     tab.click("Stretch B")
     tab.click("Save draft")

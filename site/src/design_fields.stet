@@ -144,7 +144,7 @@ view BreakField(points: [Point], edit broken: Draft<Size>) {
   <div class="row">
     <hgroup>
       <h2>"The break"</h2>
-      <p role="status">
+      <p role="status" tabindex="-1" form-part={edit @broken}>
         if @chosen is some(stretch) {
           "It's hidden in stretch {letter(stretch)}, {between(points, stretch)}."
         } else {
@@ -156,7 +156,7 @@ view BreakField(points: [Point], edit broken: Draft<Size>) {
       <Icon name={icons.dices}/>"Pick at random"
     </button>
   </div>
-  <div class="drawing" tabindex="-1" form-part={edit @broken}>
+  <div class="drawing">
     <Diagram points={points} broken={@chosen}>
       view tag(stretch) {
         <StretchButton

@@ -7,6 +7,7 @@ ol { display: grid; margin: 0; padding: 0; list-style: none }
 .scenery { display: flex; align-items: end; justify-content: center }
 .caption { display: grid; align-content: start; font-size: 0.85rem; line-height: 1.25; overflow-wrap: anywhere }
 .caption b { font-weight: 600 }
+.detail { display: flex; align-items: center; gap: 0.3rem 0.6rem; white-space: nowrap }
 .reading { color: var(--signal); font-weight: 600 }
 
 .terminal {
@@ -70,7 +71,7 @@ button.tag:hover { border-color: var(--primary); box-shadow: 0 0 0 1px var(--pri
   }
   .scenery { border-bottom: 5px solid var(--grass); background: var(--sky) }
   .caption { padding: 0.7rem 0.25rem 0.3rem }
-  .detail { padding-bottom: 0.9rem }
+  .detail { flex-direction: column; padding-bottom: 0.9rem }
   .stretch { top: 7.5rem; left: 50%; width: 100%; height: 3.5rem }
   .stretch::before { width: 100%; border-top-width: 4px }
   .spark { top: -1.9rem }

@@ -37,15 +37,14 @@ pub view Working(job: Job) {
       />
     }
     view detail(index, point) {
-      if @tones.has(index) {
-        <small class="muted">"{point.minutes} min"</small>
-      } else {
+      <small class="muted">"{point.minutes} min"</small>
+      if not @tones.has(index) {
         <button
           class="small"
           aria-label="Test {point.name}, {point.minutes} min"
           on.click={await test_point(index)}
         >
-          <Icon name={icons.phone}/>"{point.minutes} min"
+          <Icon name={icons.phone}/>"Test"
         </button>
       }
     }
@@ -78,7 +77,7 @@ view FieldLog(job: Job) {
     </ol>
     if job.readings.is_empty() {
       <p class="muted">
-        "Press the button under a point to listen for a dial tone there. Points before the break have one, and points after it don't."
+        "Test a point to listen for a dial tone there. Points before the break have one, and points after it don't."
       </p>
     }
   </div>
