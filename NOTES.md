@@ -32,6 +32,6 @@ A trainee's work:
 - A line has 1 to 20 test points, and each costs 1 to 480 whole minutes, whatever was tested before it.
 - While they work, a trainee sees their readings, but not which stretches are left. Working that out is the exercise.
 - A test told them nothing new if their earlier tests had already settled its result. Its minutes still count.
-- Par is what the best plan spends on this break. That plan has the fewest minutes on average over all the stretches, so luck can beat par. Where two tests are equally good, it takes the one nearer the exchange.
+- Par is what the best plan spends on this break. That plan has the fewest minutes on average over all the stretches, so luck can beat par. Where two tests are equally good, it takes the one that splits the line more evenly.
 - The points on a line need different names.
 - An exercise can be deleted only until a trainee has tested or diagnosed on it. Each trainee gets one attempt, so to run it again, make a copy.

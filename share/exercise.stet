@@ -11,3 +11,13 @@ pub table Stage | label: Str {
   open          | "Open"
   closed        | "Closed"
 }
+
+// Where one trainee stands on one exercise. The best comes first.
+pub table Outcome | label: Str {
+  full            | "Full credit"
+  lucky           | "Lucky guess"
+  wrong           | "Wrong stretch"
+  unfinished      | "Unfinished"
+  working         | "Still working"
+  not_started     | "Not started"
+}

@@ -7,7 +7,7 @@ import ./roles { Role }
 import ./search { Reading }
 import ./state { Attempt, Exercise, State }
 
-fn is_instructor(user: User) -> Bool { user.role >= Role.instructor.rank() }
+pub fn is_instructor(user: User) -> Bool { user.role >= Role.instructor.rank() }
 
 fn may_see(user: User, saved: Exercise) -> Bool { saved.stage != :draft or is_instructor(user) }
 
@@ -26,9 +26,14 @@ pub fn exercise(db: State, user: User, id: Str) -> Exercise {
 
 // Returns none if the break is still hidden from this user.
 pub fn broken_stretch(db: State, user: User, id: Str) -> Size? {
-  claim if result is not none { user.role >= Role.instructor.rank() }
+  claim if result is not none {
+    user.role >= Role.instructor.rank()
+      or db.exercises.row(id)?.stage == :closed
+      or own_attempt(db, user, id).named is not none
+  }
 
-  if not is_instructor(user) { return none }
+  is_over = db.exercises.get(id)?.stage == :closed or own_attempt(db, user, id).named is not none
+  if not (is_over or is_instructor(user)) { return none }
   stored = try db.breaks.get(id)
   stored.read(private_rows.read_as(id))
 }

@@ -65,11 +65,12 @@ export mutation delete(staff: Staff, edit db: State, seen: Seen<Authored>) {
 }
 
 fn load(db: State, staff: Staff, id: Str) -> Authored {
-  find(db, User.of_staff(staff), id) else panic("an instructor sees every break")
+  find(db, User.of_staff(staff), id) else panic("staff are instructors")
 }
 
-// Returns none if the break is hidden from this user.
+// Returns none for a trainee.
 pub fn find(db: State, user: User, id: Str) -> Authored? {
+  if not access.is_instructor(user) { return none }
   Exercise { title, report, points, stage } = access.exercise(db, user, id)
   broken = try access.broken_stretch(db, user, id)
   Authored { id, design: Design { title, report, points, broken }, stage }

@@ -4,6 +4,7 @@ import ../share/exercise { Stage }
 import ../share/line { Point }
 import ./access
 import ./authoring { Authored }
+import ./reviews { Review }
 import ./search { Reading }
 import ./state { Exercise, State }
 
@@ -22,10 +23,12 @@ export query list(user: User, db: State) -> List<Listed> {
 pub data Job { id: Text, title: Text, report: Text, points: List<Point>, readings: List<Reading> }
 
 // An exercise has one address for everyone, so that an instructor can pass it on.
-pub type Showing = teaching(Authored) | working(Job)
+pub type Showing = teaching(Authored) | working(Job) | reviewing(Review)
 
 export query show(user: User, db: State, id: Text) -> Showing {
   if authoring.find(db, user, id) is some(authored) { return :teaching(authored) }
+  attempt = access.own_attempt(db, user, id)
+  if reviews.find(db, user, id, attempt) is some(review) { return :reviewing(review) }
   Exercise { title, report, points, .. } = access.exercise(db, user, id)
-  :working(Job { id, title, report, points, readings: access.own_attempt(db, user, id).readings })
+  :working(Job { id, title, report, points, readings: attempt.readings })
 }

@@ -34,7 +34,7 @@ fn best_plan(points: [Point]) -> Plan {
   plan
 }
 
-// A tie goes to the point that's nearest the exchange.
+// A tie goes to the point that's nearest the middle, since halving is the habit to learn.
 fn best_choice(points: [Point], plan: Plan, left: Suspects) -> Choice {
   Suspects { first, last } = left
   choices = List.filled_by(last - first, offset => {
@@ -43,7 +43,8 @@ fn best_choice(points: [Point], plan: Plan, left: Suspects) -> Choice {
     Choice { point, total: points[point].minutes * (last - first + 1) + later }
   })
 
-  choices.min_by(choice => (choice.total, choice.point)) else panic("a run has a point inside it")
+  choices.min_by(choice => (choice.total, (2 * choice.point + 1 - first - last).abs()))
+    else panic("a run has a point inside it")
 }
 
 fn total_for(plan: Plan, first: Int, last: Int) -> Int {

@@ -2,7 +2,7 @@
 import icons { Icon }
 import ../../share/line { Point }
 import ./pictures { Landmark, Picture }
-import ./wording { between, letter, outcome }
+import ./wording { between, letter, heard }
 
 // `tag` draws what sits on a stretch, and `detail` what goes under a point's name. `tones` has the
 // result at each point that has been tested.
@@ -40,7 +40,7 @@ view Stop(landmark: Landmark, name: Str, has_tone: Bool?, children: view()) {
     <div class="caption">
       <b>{name}</b>
       if has_tone is some(is_live) {
-        <small class="reading">{outcome(is_live)}</small>
+        <small class="reading">{heard(is_live)}</small>
       }
     </div>
     children()

@@ -1,6 +1,7 @@
 // One exercise, as the server says that this person may see it.
 import ../../src/exercises
 import ./layout { Shell }
+import ./reviewing { Reviewing }
 import ./teaching { Teaching }
 import ./working { Working }
 
@@ -11,6 +12,7 @@ view ExerciseScreen(id: Text) at "/exercises/{id}" in Shell {
     match @showing {
       :teaching(authored) => <Teaching authored={authored}/>
       :working(job) => <Working job={job}/>
+      :reviewing(review) => <Reviewing review={review} subtitle="Your review"/>
     }
   </main>
 }

@@ -1,11 +1,29 @@
 // Small views that several screens share.
 import icons { Icon }
-import ../../share/exercise { Stage }
+import ../../share/exercise { Outcome, Stage }
 
 pub view StageBadge(stage: Stage) {
   <span class="badge" class.primary={stage == :open} class.warning={stage == :draft}>
     {stage.label}
   </span>
+}
+
+pub view OutcomeBadge(outcome: Outcome) {
+  <span class="badge {color_of(outcome)}">{outcome.label}</span>
+}
+
+// These are classes of Stet's look.
+pub table color_of(outcome: Outcome) -> Literal {
+  :full                       => "success"
+  :lucky                      => "warning"
+  :wrong                      => "danger"
+  :working                    => "primary"
+  :unfinished or :not_started => ""
+}
+
+// One figure in a <dl class="stats">.
+pub view Stat(label: Str, value: Str, note: Str) {
+  <div><dt>{label}</dt><dd>{value}</dd><dd class="muted">{note}</dd></div>
 }
 
 pub view FaultReport(report: Str) {

@@ -6,13 +6,22 @@ const letters = "ABCDEFGHIJKLMNOPQRSTUVWXYZ"
 // Stretches are lettered from the exchange.
 pub fn letter(stretch: Int) -> Text { letters[stretch..stretch + 1] }
 
+// Names a run of stretches, as in "stretches C to F".
+pub fn stretches(first: Int, last: Int) -> Text {
+  match last - first {
+    0 => "stretch {letter(first)}"
+    1 => "stretches {letter(first)} and {letter(last)}"
+    else => "stretches {letter(first)} to {letter(last)}"
+  }
+}
+
 pub fn between(points: [Point], stretch: Int) -> Text {
   near = points.get(stretch - 1)?.name else "the exchange"
   far = points.get(stretch)?.name else "the house"
   "between {near} and {far}"
 }
 
-pub fn outcome(has_tone: Bool) -> Str {
+pub fn heard(has_tone: Bool) -> Str {
   if has_tone { "Dial tone" } else { "No tone" }
 }
 

@@ -5,7 +5,7 @@ import ../../src/exercises { Job }
 import ../../src/fieldwork
 import ./diagram { Diagram, StretchButton }
 import ./parts { FaultReport }
-import ./wording { between, letter, outcome }
+import ./wording { between, letter, heard }
 
 pub view Working(job: Job) {
   var chosen: Int? = none
@@ -70,7 +70,7 @@ view FieldLog(job: Job) {
         point = job.points[reading.point]
         <li>
           <div>"{i + 1}. {point.name}"</div>
-          <span class="status" class.success={reading.has_tone}>{outcome(reading.has_tone)}</span>
+          <span class="status" class.success={reading.has_tone}>{heard(reading.has_tone)}</span>
           <span class="number cost">"{point.minutes} min"</span>
         </li>
       }

@@ -1,0 +1,62 @@
+// Looking back on a trainee's search.
+import server/backend { User }
+import ../share/exercise { Outcome }
+import ../share/line { Point }
+import ./access
+import ./par
+import ./search { Suspects }
+import ./state { Attempt, Exercise, State }
+import ./steps { Step, Totals }
+
+pub data Review {
+  title: Text,
+  points: List<Point>,
+  broken: Int,
+  named: Int?,
+  outcome: Outcome,
+  steps: List<Step>,
+  totals: Totals,
+  left: Suspects,
+  par_steps: List<Step>,
+  par_minutes: Int,
+}
+
+// A review gives away the break, so this returns none while that's hidden from the user.
+pub fn find(db: State, user: User, id: Str, attempt: Attempt) -> Review? {
+  saved = access.exercise(db, user, id)
+  broken = try access.broken_stretch(db, user, id)
+  taken = steps.replay(saved.points, attempt.readings)
+  par_steps = par.route(saved.points, broken)
+  Review {
+    title: saved.title,
+    points: saved.points,
+    broken,
+    named: attempt.named,
+    outcome: outcome(saved, attempt, broken),
+    steps: taken,
+    totals: steps.totals(taken),
+    left: search.suspects(saved.points.size, attempt.readings),
+    par_steps,
+    par_minutes: steps.totals(par_steps).minutes,
+  }
+}
+
+// `broken` is only needed once there's a diagnosis.
+pub fn outcome(saved: Exercise, attempt: Attempt, broken: Size?) -> Outcome {
+  claim (result == :full)
+    == (attempt.named is some(stretch)
+      and broken is some(actual)
+      and search.credit(saved.points.size, attempt.readings, stretch, actual) == :full)
+
+  named = attempt.named else {
+    if attempt.readings.is_empty() { return :not_started }
+    return if saved.stage == :closed { :unfinished } else { :working }
+  }
+
+  answer = broken else panic("the break is shown after a diagnosis")
+  match search.credit(saved.points.size, attempt.readings, named, answer) {
+    :full => :full
+    :lucky => :lucky
+    :wrong => :wrong
+  }
+}
