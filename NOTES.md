@@ -35,3 +35,4 @@ A trainee's work:
 - Par is what the best plan spends on this break. That plan has the fewest minutes on average over all the stretches, so luck can beat par. Where two tests are equally good, it takes the one that splits the line more evenly.
 - The points on a line need different names.
 - An exercise can be deleted only until a trainee has tested or diagnosed on it. Each trainee gets one attempt, so to run it again, make a copy.
+- In the comparison, only full credit gets a place, or counts toward the quickest and the average time. Equal minutes share a place.

@@ -75,3 +75,15 @@ pub fn attempt(db: State, user: User, id: Str, trainee_id: Str) -> Attempt? {
 pub fn own_attempt(db: State, user: User, id: Str) -> Attempt {
   attempt(db, user, id, user.id) else Attempt {}
 }
+
+// Returns everyone's attempts at an exercise, with their trainees' ids.
+pub fn attempts(db: State, user: User, id: Str) -> List<(Text, Attempt)> {
+  if not is_instructor(user) {
+    fail calls.forbidden("Only an instructor can compare trainees.")
+  }
+
+  db.attempts.all()
+    .under(id)
+    .keys()
+    .filter_map(((_, trainee_id)) => { (trainee_id, try attempt(db, user, id, trainee_id)) })
+}

@@ -10,7 +10,7 @@ view ExerciseScreen(id: Text) at "/exercises/{id}" in Shell {
 
   <main class="flow">
     match @showing {
-      :teaching(authored) => <Teaching authored={authored}/>
+      :teaching(authored, results) => <Teaching authored={authored} results={results}/>
       :working(job) => <Working job={job}/>
       :reviewing(review) => <Reviewing review={review} subtitle="Your review"/>
     }

@@ -4,11 +4,13 @@ import icons { Icon }
 import router
 import widgets/dialog
 import ../../src/authoring { Authored }
+import ../../src/results { Results }
+import ./comparison { Comparison }
 import ./diagram { Diagram }
 import ./parts { FaultReport, StageBadge }
 import ./wording { between, letter }
 
-pub view Teaching(authored: Authored) {
+pub view Teaching(authored: Authored, results: Results) {
   live design = authored.design
 
   <title>{@design.title}</title>
@@ -19,16 +21,27 @@ pub view Teaching(authored: Authored) {
         "The break is in stretch {letter(@design.broken)}, {between(@design.points, @design.broken)}."
       </p>
     </hgroup>
-    <Buttons authored={authored}/>
+    <Buttons authored={authored} has_work={not results.scores.is_empty()}/>
   </header>
   <FaultReport report={@design.report}/>
-  <Diagram points={@design.points} broken={@design.broken}/>
+  <Diagram points={@design.points} broken={@design.broken}>
+    view detail(index, point) {
+      <small class="muted">"{point.minutes} min"</small>
+      if results.times_tested.get(index) is some(count) and count > 0 {
+        <span class="badge">"{count} tested"</span>
+      }
+    }
+  </Diagram>
   if authored.stage == :draft {
-    <p class="muted">"Trainees can't see this exercise until you open it."</p>
+    <p class="muted">
+      "Trainees can't see this exercise until you open it. Par for this break is {results.par_minutes} min."
+    </p>
+  } else {
+    <Comparison id={authored.id} results={results}/>
   }
 }
 
-view Buttons(authored: Authored) {
+view Buttons(authored: Authored, has_work: Bool) {
   live decision = calls.deciding_on(authored)
 
   fn open() {
@@ -58,7 +71,9 @@ view Buttons(authored: Authored) {
   }
 
   <div class="row">
-    <button class="ghost" on.click={await delete()}><Icon name={icons.trash_2}/>"Delete"</button>
+    if not has_work {
+      <button class="ghost" on.click={await delete()}><Icon name={icons.trash_2}/>"Delete"</button>
+    }
     <button class="ghost" on.click={await make_copy()}>
       <Icon name={icons.files}/>"Make a copy"
     </button>
