@@ -1,6 +1,6 @@
 // The list of exercises, and what each person is shown when they open one.
 import server/backend { User }
-import ../share/exercise { Stage }
+import ../share/exercise { Outcome, Stage }
 import ../share/line { Point }
 import ./access
 import ./authoring { Authored }
@@ -8,8 +8,12 @@ import ./results { Results }
 import ./reviews { Review }
 import ./search { Reading }
 import ./state { Exercise, State }
+import ./steps
 
-pub data Listed { key id: Text, title: Text, points: List<Point>, stage: Stage }
+// A trainee is told how they've done, and an instructor how the class has.
+pub type Progress = own(outcome: Outcome, minutes: Int) | class(started: Int, diagnosed: Int)
+
+pub data Listed { key id: Text, title: Text, points: List<Point>, stage: Stage, progress: Progress }
 
 export query list(user: User, db: State) -> List<Listed> {
   access.exercises(db, user).map(((id, saved)) => Listed {
@@ -17,7 +21,19 @@ export query list(user: User, db: State) -> List<Listed> {
     title: saved.title,
     points: saved.points,
     stage: saved.stage,
+    progress: progress(db, user, id, saved),
   })
+}
+
+fn progress(db: State, user: User, id: Str, saved: Exercise) -> Progress {
+  if access.is_instructor(user) {
+    attempts = access.attempts(db, user, id)
+    return :class(attempts.size, attempts.count(((_, attempt)) => attempt.named is not none))
+  }
+
+  own = access.own_attempt(db, user, id)
+  outcome = reviews.outcome(saved, own, access.broken_stretch(db, user, id))
+  :own(outcome, steps.totals(steps.replay(saved.points, own.readings)).minutes)
 }
 
 // All that a trainee knows while they're looking for the break.

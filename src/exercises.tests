@@ -1,7 +1,8 @@
 import test_tabs { css, open_tab }
 import server/scenarios { anonymous }
-import ./account { join_by_form, signed_in }
-import ./authoring { mill_lane }
+import ./account { join_by_form, joined, signed_in }
+import ./authoring { mill_lane, opened }
+import ./fieldwork { work }
 import ./main { play }
 
 test "a new trainee has no exercises yet, and a visitor can't ask" with scenarios, test_tabs {
@@ -28,5 +29,33 @@ test "an instructor sees the line, its costs and its break" with scenarios, test
     expect tab.texts(css(".detail")) == ["4 min", "8 min", "32 min", "2 min", "16 min"]
     expect tab.texts(css(".broken .tag")) == [letter]
     expect tab.is_visible("The break is in stretch {letter}, between {place}.")
+  })
+}
+
+test "the list has a trainee's own progress, and the class's for an instructor"
+    with scenarios, test_tabs {
+  play(() => {
+    (ines, ann, bo) = (signed_in("admin"), joined("ann"), joined("bo"))
+    ids = List.filled_by(3, _ => opened(ines, mill_lane()))
+    _ = ines.send(Server.authoring.create(mill_lane()))
+    work(ann, ids[0], [2, 3], named: 3)
+    work(ann, ids[1], [0, 1])
+    work(bo, ids[1], [4], named: 1)
+    ines.send(Server.authoring.close(ids[0]))
+
+    tab = ann.open_tab("/")
+    expect tab.texts(css("h2")) == ["Open", "Closed"]
+    expect tab.texts(css(".progress > *"))
+      == ["Not started", "Still working", "12 min", "Full credit", "34 min"]
+    expect not tab.is_visible("New exercise")
+
+    office = ines.open_tab("/")
+    expect office.texts(css("h2")) == ["Open", "Draft", "Closed"]
+    expect office.texts(css(".progress > *")) == [
+      "Nobody has started",
+      "2 started, 1 diagnosed",
+      "Hidden from trainees",
+      "1 started, 1 diagnosed",
+    ]
   })
 }
