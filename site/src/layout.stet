@@ -36,13 +36,10 @@ pub view Shell(children: view()) in Layout {
     <header>
       <a class="brand" href="/"><Icon name={icons.utility_pole}/>"Where Is the Break"</a>
       <nav>
-        <a href="/" aria-current={if router.segments().is_empty() { "page" }}>
-          <Icon name={icons.cable}/>"Exercises"
-        </a>
+        <NavLink path=""><Icon name={icons.cable}/>"Exercises"</NavLink>
         if @is_instructor {
-          <a href="/people" aria-current={if router.segments() == ["people"] { "page" }}>
-            <Icon name={icons.users}/>"People"
-          </a>
+          <NavLink path="standings"><Icon name={icons.timer}/>"Standings"</NavLink>
+          <NavLink path="people"><Icon name={icons.users}/>"People"</NavLink>
         }
       </nav>
       <div class="row"><AccountMenu name={@name}/></div>
@@ -51,6 +48,12 @@ pub view Shell(children: view()) in Layout {
   </div>
   <dialog.ConfirmDialog/>
   <tooltips.Tooltips/>
+}
+
+view NavLink(path: Str, children: view()) {
+  <a href="/{path}" aria-current={if router.segments().join("/") == path { "page" }}>
+    children()
+  </a>
 }
 
 view AccountMenu(name: Str) {
