@@ -1,8 +1,9 @@
+import calls { Edit }
 import server/access_test { Customer }
 import server/scenarios { anonymous }
 import server/two_worlds
 import ./account { joined, signed_in }
-import ./authoring { mill_lane, opened }
+import ./authoring { as_it_is, mill_lane, opened }
 import ./fieldwork { work }
 import ./main { play }
 import ./people { invited }
@@ -20,8 +21,7 @@ test "each route keeps users apart" with scenarios {
 }
 
 // The test above lets a `:shared` route send anything. This one plays a scene twice, changing only
-// a secret, and fails if any route then sends an outsider something different. Copy it for each
-// thing that your app hides, such as a private title or a bid.
+// a secret, and fails if any route then sends an outsider something different.
 test "only staff can tell what a member's email address is" with scenarios {
   set_time_limit(5m)
   two_worlds.run(play, worlds => {
@@ -33,6 +33,46 @@ test "only staff can tell what a member's email address is" with scenarios {
       () => admin.post_call(Server.people.invite("Ann", "amy@example.com", :trainee)),
     )
   })
+}
+
+test "no call tells a trainee whether another has tested" with scenarios {
+  set_time_limit(5m)
+  two_worlds.run(play, worlds => {
+    (id, ann, bo, cy) =
+      (opened(signed_in("admin"), mill_lane()), joined("ann"), joined("bo"), joined("cy"))
+    work(cy, id, [1], named: 3)
+    _ = worlds.secretly(
+      owner: ann,
+      outsiders: [bo, cy, anonymous()],
+      () => ann.post_call(Server.fieldwork.test_point(id, 2)),
+    )
+    work(bo, id, [2])
+  })
+}
+
+// A test or a diagnosis is meant to tell. Ann's one test has a tone wherever the break is here.
+test "no other call tells a trainee where the break is" with scenarios {
+  set_time_limit(5m)
+  two_worlds.run(
+    play,
+    worlds => {
+      (ines, ann) = (signed_in("admin"), joined("ann"))
+      id = ines.send(Server.authoring.create(mill_lane()))
+      _ = worlds.secretly_either(
+        owner: ines,
+        outsiders: [ann, anonymous()],
+        () => ines.post_call(
+          Server.authoring.update(id, Edit.of(mill_lane(), mill_lane(broken: 1)))
+        ),
+        () => ines.post_call(
+          Server.authoring.update(id, Edit.of(mill_lane(), mill_lane(broken: 5)))
+        ),
+      )
+      ines.send(Server.authoring.open(as_it_is(ines, id)))
+      work(ann, id, [0])
+    },
+    except: ["POST /_calls/fieldwork/test_point", "POST /_calls/fieldwork/diagnose"],
+  )
 }
 
 // List what a lower role may use after `except`, so that a route that's added later is refused too.
