@@ -33,3 +33,4 @@
 .sign-in-again > .row { order: -1 }
 .sign-in-again::backdrop { background: var(--background) }
 fieldset[name=code] { display: contents }
+h1 { overflow-wrap: anywhere }

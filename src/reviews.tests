@@ -1,7 +1,8 @@
 import test_tabs { css }
 import server/scenarios { becomes_true }
+import ../share/line { max_points, points_costing }
 import ./account { joined, signed_in }
-import ./authoring { mill_lane, opened }
+import ./authoring { Design, mill_lane, opened }
 import ./fieldwork { test_on_page, work }
 import ./main { play }
 
@@ -20,14 +21,15 @@ test "a review shows what each test ruled out, and which told nothing new"
       "The break is in stretch D, between P3 and P4.",
     ]
     expect tab.texts(css("#search .words > *")).chunks(4).map(row => row.join(" | ")) == [
-      "1. P2 | Dial tone, 8 min | Ruled out stretches A and B | 4 stretches left",
-      "2. P1 | Dial tone, 4 min | Nothing new | 4 stretches left",
-      "3. P4 | No tone, 2 min | Ruled out stretches E and F | 2 stretches left",
-      "4. P3 | Dial tone, 32 min | Ruled out stretch C | 1 stretch left",
+      "1. P2 | Dial tone, 8 min | Ruled out A and B | 4 stretches left",
+      "2. P1 | Dial tone, 4 min | Nothing new | The tone already reached P2",
+      "3. P4 | No tone, 2 min | Ruled out E and F | 2 stretches left",
+      "4. P3 | Dial tone, 32 min | Ruled out C | 1 stretch left",
     ]
     expect tab.texts(css("#search .wasted b")) == ["2. P1", "Nothing new"]
     expect tab.texts(css("#search li .left")).join("") == "CDEF" + "CDEF" + "CD" + "D"
     expect tab.texts(css("#search li .cut")).join("") == "AB" + "EF" + "C"
+    expect tab.texts(css("#search .cell:has(.probe)")) == ["B", "A", "D", "C"]
     expect tab.texts(css(".broken .tag")) == ["D"]
     expect tab.texts(css(".stop.dead b")) == ["P4", "House"]
 
@@ -64,5 +66,24 @@ test "closing an exercise shows the break to a trainee who is still working"
     expect becomes_true(15s, () => tab.is_visible("Unfinished"))
     expect tab.is_visible("The tests left stretches B to F possible, and no stretch was named.")
     expect tab.texts(css(".broken .tag")) == ["D"]
+  })
+}
+
+test "the longest and costliest line can be tested from end to end" with scenarios, test_tabs {
+  play(() => {
+    longest = Design {
+      ..mill_lane(broken: 1),
+      points: points_costing(List.filled(max_points, 480)),
+    }
+
+    (id, ann) = (opened(signed_in("admin"), longest), joined("ann"))
+    for point in 0..max_points { work(ann, id, [point]) }
+    work(ann, id, [], named: max_points)
+
+    tab = ann.open_tab("/exercises/{id}")
+    expect tab.is_visible("The tests left only stretch B possible, and U was named.")
+    expect tab.texts(css(".stats dd"))[..4] == ["9600 min", "20 tests", "8640 min", "18 tests"]
+    expect tab.count(css(".wasted small", text: "It was already dead at P2")) == 18
+    expect tab.is_focused(css("#verdict"))
   })
 }

@@ -19,7 +19,7 @@ pub view Comparison(id: Str, results: Results) {
   <Summary results={results}/>
   <section>
     <header>
-      <h2>"Minutes spent"</h2>
+      <hgroup><h2>"Minutes spent"</h2><p>"Choose a trainee to see their search."</p></hgroup>
       <small class="legend muted wide-only" aria-hidden="true">
         <i class="useful"></i>"Narrowed the search"
         <i class="wasted"></i>"Told nothing new"

@@ -78,8 +78,8 @@ button.tag:hover { border-color: var(--primary); box-shadow: 0 0 0 1px var(--pri
 }
 
 @media (width <= 640px) {
-  ol { background: linear-gradient(var(--soil) 0 0) 4.25rem 0 / 3.25rem 100% no-repeat }
-  .stop { grid-template-columns: 4.25rem 3.25rem 1fr auto; align-items: center; height: 4.75rem }
+  ol { grid-auto-rows: 1fr; background: linear-gradient(var(--soil) 0 0) 4.25rem 0 / 3.25rem 100% no-repeat }
+  .stop { grid-template-columns: 4.25rem 3.25rem 1fr auto; align-items: center; min-height: 5rem }
   .scenery { height: 100%; padding-inline: 0.4rem; border-bottom: 3px solid var(--grass); background: var(--sky) }
   .caption, .detail { padding-inline: 0.6rem }
   .stretch { top: 50%; left: 4.25rem; width: 3.25rem; height: 100% }

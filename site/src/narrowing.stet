@@ -1,7 +1,7 @@
 // A row for each test, with a strip that shows which stretches it left.
 import ../../share/line { Point }
 import ../../src/steps { Step }
-import ./wording { heard, letter, stretches }
+import ./wording { heard, letter, letters }
 
 pub view Narrowing(points: [Point], steps: [Step]) {
   <ol>
@@ -14,9 +14,7 @@ pub view Narrowing(points: [Point], steps: [Step]) {
         <Strip step={step} point_count={points.size}/>
         <div class="words">
           <b>{lesson(step)}</b>
-          <small class="muted">
-            "{(step.after.last - step.after.first + 1).with_noun("stretch", "stretches")} left"
-          </small>
+          <small class="muted">{note(points, step)}</small>
         </div>
       </li>
     }
@@ -40,10 +38,21 @@ view Strip(step: Step, point_count: Int) {
 fn lesson(step: Step) -> Text {
   if step.is_wasted { return "Nothing new" }
   if step.has_tone {
-    return "Ruled out {stretches(step.before.first, step.after.first - 1)}"
+    return "Ruled out {letters(step.before.first, step.after.first - 1)}"
   }
 
-  "Ruled out {stretches(step.after.last + 1, step.before.last)}"
+  "Ruled out {letters(step.after.last + 1, step.before.last)}"
+}
+
+// For a wasted test, this names the earlier one that had settled it.
+fn note(points: [Point], step: Step) -> Text {
+  (first, last) = (step.after.first, step.after.last)
+  if not step.is_wasted {
+    return "{(last - first + 1).with_noun("stretch", "stretches")} left"
+  }
+
+  if step.has_tone { return "The tone already reached {points[first - 1].name}" }
+  "It was already dead at {points[last].name}"
 }
 
 pub view Legend() {

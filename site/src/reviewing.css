@@ -1,1 +1,2 @@
-.verdict { display: grid; gap: 0.2rem }
+#verdict { outline: none; scroll-margin-top: 12rem }
+.verdict p { margin-block: 0.25rem 0 }

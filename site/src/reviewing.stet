@@ -3,17 +3,20 @@ import ../../src/reviews { Review }
 import ./diagram { Diagram }
 import ./narrowing { Legend, Narrowing }
 import ./parts { Stat, color_of }
-import ./wording { between, letter, stretches }
+import ./wording { between, letter, letters }
 
 pub view Reviewing(review: Review, subtitle: Str, children: view()) {
   live totals = review.totals
+
+  // A trainee who has just diagnosed may have scrolled far down.
+  task show_verdict { Window.focus("verdict") }
 
   <title>{review.title}</title>
   <header>
     <hgroup><h1>{review.title}</h1><p>{subtitle}</p></hgroup>
     children()
   </header>
-  <div class="alert {color_of(review.outcome)}" role="status">
+  <div class="alert {color_of(review.outcome)}" id="verdict" tabindex="-1">
     <div class="verdict">
       <h2>{review.outcome.label}</h2>
       <p>{explanation(review)}</p>
@@ -55,8 +58,9 @@ pub view Reviewing(review: Review, subtitle: Str, children: view()) {
 fn tests(count: Int) -> Text { count.with_noun("test", "tests") }
 
 fn explanation(review: Review) -> Text {
-  only = if review.left.first == review.left.last { "only " } else { "" }
-  evidence = "The tests left {only}{stretches(review.left.first, review.left.last)} possible"
+  (first, last) = (review.left.first, review.left.last)
+  noun = if first == last { "only stretch" } else { "stretches" }
+  evidence = "The tests left {noun} {letters(first, last)} possible"
   named = review.named else return "{evidence}, and no stretch was named."
   if review.outcome == :lucky {
     return "{evidence}, so naming {letter(named)} doesn't earn full credit."

@@ -1,17 +1,17 @@
 // How the screens name the parts of a line.
 import ../../share/line { Point }
 
-const letters = "ABCDEFGHIJKLMNOPQRSTUVWXYZ"
+const alphabet = "ABCDEFGHIJKLMNOPQRSTUVWXYZ"
 
 // Stretches are lettered from the exchange.
-pub fn letter(stretch: Int) -> Text { letters[stretch..stretch + 1] }
+pub fn letter(stretch: Int) -> Text { alphabet[stretch..stretch + 1] }
 
-// Names a run of stretches, as in "stretches C to F".
-pub fn stretches(first: Int, last: Int) -> Text {
+// Names a run of stretches, as in "C to F".
+pub fn letters(first: Int, last: Int) -> Text {
   match last - first {
-    0 => "stretch {letter(first)}"
-    1 => "stretches {letter(first)} and {letter(last)}"
-    else => "stretches {letter(first)} to {letter(last)}"
+    0 => letter(first)
+    1 => "{letter(first)} and {letter(last)}"
+    else => "{letter(first)} to {letter(last)}"
   }
 }
 
