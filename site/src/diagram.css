@@ -1,13 +1,31 @@
-.diagram { overflow-x: auto; border: 1px solid var(--border); border-radius: var(--radius); background: var(--card) }
+.diagram {
+  overflow-x: auto;
+  border: 1px solid var(--border);
+  border-radius: var(--radius);
+  background: var(--card);
+}
 ol { display: grid; margin: 0; padding: 0; list-style: none }
 
 .stop { position: relative; display: grid; margin: 0 }
 .live { --signal: var(--tone) }
 .dead { --signal: var(--silence) }
 .scenery { display: flex; align-items: end; justify-content: center }
-.caption { display: grid; align-content: start; font-size: 0.85rem; line-height: 1.25; overflow-wrap: anywhere }
+.caption {
+  display: grid;
+  align-content: start;
+  font-size: 0.85rem;
+  line-height: 1.25;
+  hyphens: auto;
+  overflow-wrap: anywhere;
+}
 .caption b { font-weight: 600 }
-.detail { display: flex; align-items: center; gap: 0.3rem 0.6rem; white-space: nowrap }
+.detail {
+  display: flex;
+  flex-direction: column;
+  align-items: center;
+  gap: 0.3rem;
+  white-space: nowrap;
+}
 .reading { color: var(--signal); font-weight: 600 }
 
 .terminal {
@@ -46,7 +64,11 @@ ol { display: grid; margin: 0; padding: 0; list-style: none }
 }
 button.tag { width: 2rem; height: 2rem; border-color: var(--input); cursor: pointer }
 button.tag:hover { border-color: var(--primary); box-shadow: 0 0 0 1px var(--primary) }
-.tag[aria-pressed=true] { border-color: var(--primary); background: var(--primary); color: var(--primary-foreground) }
+.tag[aria-pressed=true] {
+  border-color: var(--primary);
+  background: var(--primary);
+  color: var(--primary-foreground);
+}
 .stretch.broken .tag { border-color: var(--fault); background: var(--fault); color: var(--card) }
 
 .skyline {
@@ -61,7 +83,11 @@ button.tag:hover { border-color: var(--primary); box-shadow: 0 0 0 1px var(--pri
 .skyline span { flex: 0 1 3rem; min-width: 0 }
 
 @media (width > 640px) {
-  ol { grid-auto-flow: column; grid-auto-columns: minmax(5.25rem, 1fr); grid-template-rows: 7.5rem 3.5rem auto auto }
+  ol {
+    grid-auto-flow: column;
+    grid-auto-columns: minmax(5.25rem, 1fr);
+    grid-template-rows: 7.5rem 3.5rem auto auto;
+  }
   .stop {
     grid-row: span 4;
     grid-template-rows: subgrid;
@@ -71,16 +97,24 @@ button.tag:hover { border-color: var(--primary); box-shadow: 0 0 0 1px var(--pri
   }
   .scenery { border-bottom: 5px solid var(--grass); background: var(--sky) }
   .caption { padding: 0.7rem 0.25rem 0.3rem }
-  .detail { flex-direction: column; padding-bottom: 0.9rem }
+  .detail { padding-bottom: 0.9rem }
   .stretch { top: 7.5rem; left: 50%; width: 100%; height: 3.5rem }
   .stretch::before { width: 100%; border-top-width: 4px }
   .spark { top: -1.9rem }
 }
 
 @media (width <= 640px) {
-  ol { grid-auto-rows: 1fr; background: linear-gradient(var(--soil) 0 0) 4.25rem 0 / 3.25rem 100% no-repeat }
+  ol {
+    grid-auto-rows: 1fr;
+    background: linear-gradient(var(--soil) 0 0) 4.25rem 0 / 3.25rem 100% no-repeat;
+  }
   .stop { grid-template-columns: 4.25rem 3.25rem 1fr auto; align-items: center; min-height: 5rem }
-  .scenery { height: 100%; padding-inline: 0.4rem; border-bottom: 3px solid var(--grass); background: var(--sky) }
+  .scenery {
+    height: 100%;
+    padding-inline: 0.4rem;
+    border-bottom: 3px solid var(--grass);
+    background: var(--sky);
+  }
   .caption, .detail { padding-inline: 0.6rem }
   .stretch { top: 50%; left: 4.25rem; width: 3.25rem; height: 100% }
   .stretch::before { height: 100%; border-left-width: 4px }

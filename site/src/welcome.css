@@ -12,4 +12,8 @@ main {
 
 h1 { font-size: clamp(2rem, 5vw, 2.75rem) }
 p { color: var(--muted-foreground); font-size: 1.1rem }
-.picture { overflow: hidden; border-bottom: 0.75rem solid var(--soil); border-radius: var(--radius) }
+.picture {
+  overflow: hidden;
+  border-bottom: 0.75rem solid var(--soil);
+  border-radius: var(--radius);
+}
