@@ -13,6 +13,7 @@ import server/http
 import server/private_rows
 import server/saved_state
 import ./access
+import ./fieldwork
 import ./people
 import ./routes
 import ./secrecy  // so that its claims are proved
@@ -26,6 +27,9 @@ claim never uses private_rows.read_as except [
   state.State.rules,
   state.State.invariants,
 ]
+
+// Nothing listens for a tone, other than the mutation that charges for it.
+claim never uses access.reading_at except [fieldwork.test_point]
 
 fn main() {
   system.private_file_modes()  // so that this machine's other users can't read what it saves
