@@ -4,6 +4,7 @@
 - **What does a right answer earn if the tests didn't settle it?** The brief only rules out full credit. Here it's marked as a lucky guess, which ranks below every full credit and above a wrong answer.
 - **May anyone create an account?** Today they may, and start as a trainee. So someone could scout a line from a second account, which the instructor would see in the results. For a graded course, turn that off in share/joining.stet, and invite each trainee.
 - **Can the two ends be tested?** Not here. The exchange is known to have a tone, and the house is known to have none, since that's the fault that was reported.
+- **What if an instructor becomes a trainee?** They may have seen the open exercises' breaks, and can still work on them. A trainee who becomes an instructor keeps their past results.
 - **Is there more than one class?** Here there's one. Every instructor shares its exercises and sees all of its trainees.
 
 ## Rules that always hold
