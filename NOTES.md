@@ -26,6 +26,7 @@ A trainee's work:
 - Nobody tests or diagnoses in someone else's name, or on an exercise that isn't open.
 - A test can't be taken back, by anyone.
 - Nobody is charged twice for the same point.
+- A diagnosis names one of its line's stretches.
 - A diagnosis is final, and no test comes after it.
 - A diagnosis earns full credit only when the trainee's own tests leave one possible stretch, and they name it.
 

@@ -93,6 +93,13 @@ fn has_repeat(attempt: Attempt) -> Bool {
   attempt.readings.any(reading => attempt.readings.count(other => other.point == reading.point) > 1)
 }
 
+pub fn diagnoses_are_on_the_line(before: State, after: State) -> Bool {
+  after.attempts.all_changes(before.attempts, ((id, _), _, now) => {
+    stretch = work_in(now).named else return true
+    after.exercises.get(id) is some(exercise) and stretch <= exercise.points.size
+  })
+}
+
 // A missing row counts as no work.
 fn work_in(row: Private<Attempt>?) -> Attempt {
   stored = row else return Attempt {}

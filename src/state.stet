@@ -105,5 +105,11 @@ pub State is saved_state.Stored {
       rules.points_are_tested_once(before, after),
     )
     proved require kept_charges
+
+    kept_diagnoses = checks.keeps_rule(
+      "a named stretch is on the line",
+      rules.diagnoses_are_on_the_line(before, after),
+    )
+    proved require kept_diagnoses
   }
 }

@@ -124,3 +124,11 @@ test "there's a tone before the break, and none after it" {
 test "nobody is charged twice for a point" {
   expect not is_allowed("ann", db => put_work(edit db, "open", "ann", [0, 1, 0]))
 }
+
+test "a named stretch is on the line" {
+  stretch: Size = each(0, 3, 4, 1000)
+  is_on_line = stretch <= 3
+  expect is_allowed("ann", db => put_work(edit db, "open", "ann", [0], named: stretch))
+    == is_on_line
+  expect is_allowed("cy", db => put_work(edit db, "open", "cy", [], named: stretch)) == is_on_line
+}
