@@ -16,7 +16,7 @@ spec fn is_connected(point: Int, broken: Int) -> Bool {
 }
 
 // Whether a break in this stretch would have given these readings.
-spec fn is_possible(stretch: Int, point_count: Int, readings: [Reading]) -> Bool {
+pub spec fn is_possible(stretch: Int, point_count: Int, readings: [Reading]) -> Bool {
   0 <= stretch <= point_count
     and every reading in readings { reading.has_tone == (reading.point < stretch) }
 }
@@ -24,10 +24,15 @@ spec fn is_possible(stretch: Int, point_count: Int, readings: [Reading]) -> Bool
 // The stretches that could still be the broken one. They're always next to each other.
 pub data Suspects { first: Int, last: Int }
 
-pub fn suspects(point_count: Size, readings: [Reading]) -> Suspects {
-  claim every stretch: Int {
-    (result.first <= stretch <= result.last) == is_possible(stretch, point_count, readings)
+// Whether these are all of the stretches that the readings leave possible, and no others.
+pub spec fn Suspects.are_left_by(self, point_count: Int, readings: [Reading]) -> Bool {
+  every stretch: Int {
+    (@first <= stretch <= @last) == is_possible(stretch, point_count, readings)
   }
+}
+
+pub fn suspects(point_count: Size, readings: [Reading]) -> Suspects {
+  claim result.are_left_by(point_count, readings)
 
   var left = Suspects { first: 0, last: point_count }
   for done, reading in readings {

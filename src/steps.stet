@@ -1,6 +1,6 @@
 // Replays a search for the review, one test at a time.
 import ../share/line { Point }
-import ./search { Reading, Suspects, suspects }
+import ./search { Reading, Suspects, is_possible, suspects }
 
 // One test, with the stretches that were possible before it and after it.
 pub data Step {
@@ -19,6 +19,21 @@ pub fn replay(points: [Point], readings: [Reading]) -> List<Step> {
     step.point == readings[i].point
       and step.has_tone == readings[i].has_tone
       and points.get(step.point)?.minutes == step.minutes
+  }
+
+  // `before` is what the earlier tests left possible, and `after` counts this test too.
+  claim every i, step in result {
+    step.before.are_left_by(points.size, readings[..i])
+      and step.after.are_left_by(points.size, readings[..i + 1])
+  }
+
+  // Nobody is told that a test was a waste if it ruled out a stretch.
+  claim every i, step in result {
+    every stretch: Int {
+      if step.is_wasted and is_possible(stretch, points.size, readings[..i]) {
+        step.has_tone == (step.point < stretch)
+      }
+    }
   }
 
   // A test told them nothing new just if it left the same stretches as the tests before it.

@@ -21,6 +21,7 @@ test "a test is wasted just when its result could have been foretold" (tested: L
   readings = tested.map(point => search.take_reading(point, broken))
   var possible: List<Int> = [0, 1, 2, 3, 4, 5, 6]
   for step in replay(points_costing([1, 1, 1, 1, 1, 1]), readings) {
+    expect possible.first() == step.before.first and possible.last() == step.before.last
     results = Set.of(possible.map(stretch => stretch > step.point))
     expect step.is_wasted == (results.size == 1)
     possible.retain(stretch => (stretch > step.point) == step.has_tone)
