@@ -3,6 +3,7 @@
 import calls
 import server/backend { User }
 import server/private_rows
+import ./record
 import ./roles { Role }
 import ./search { Reading }
 import ./state { Attempt, Exercise, State }
@@ -78,6 +79,10 @@ pub fn own_attempt(db: State, user: User, id: Str) -> Attempt {
 
 // Returns everyone's attempts at an exercise, with their trainees' ids.
 pub fn attempts(db: State, user: User, id: Str) -> List<(Text, Attempt)> {
+  claim if succeeds {
+    every (trainee_id, work) in result { work == record.work(db, id, trainee_id) }
+  }
+
   if not is_instructor(user) {
     fail calls.forbidden("Only an instructor can compare trainees.")
   }

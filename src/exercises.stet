@@ -4,6 +4,7 @@ import ../share/exercise { Outcome, Stage }
 import ../share/line { Point }
 import ./access
 import ./authoring { Authored }
+import ./record
 import ./results { Results }
 import ./reviews { Review }
 import ./search { Reading }
@@ -16,6 +17,12 @@ pub type Progress = own(outcome: Outcome, minutes: Int) | class(started: Int, di
 pub data Listed { key id: Text, title: Text, points: List<Point>, stage: Stage, progress: Progress }
 
 export query list(user: User, db: State) -> List<Listed> {
+  claim if succeeds {
+    every listed in result {
+      if listed.progress is :own(outcome, _) { outcome == record.outcome(db, listed.id, user.id) }
+    }
+  }
+
   access.exercises(db, user).map(((id, saved)) => Listed {
     id,
     title: saved.title,
@@ -26,6 +33,9 @@ export query list(user: User, db: State) -> List<Listed> {
 }
 
 fn progress(db: State, user: User, id: Str, saved: Exercise) -> Progress {
+  proved require db.exercises.row(id) == saved
+  claim if succeeds and result is :own(outcome, _) { outcome == record.outcome(db, id, user.id) }
+
   if access.is_instructor(user) {
     attempts = access.attempts(db, user, id)
     return :class(attempts.size, attempts.count(((_, attempt)) => attempt.named is not none))
@@ -43,6 +53,14 @@ pub data Job { id: Text, title: Text, report: Text, points: List<Point>, reading
 pub type Showing = teaching(Authored, Results) | working(Job) | reviewing(Review)
 
 export query show(user: User, db: State, id: Text) -> Showing {
+  claim if succeeds {
+    match result {
+      :teaching(_, found) => every score in found.scores { score.is_of(db, id) }
+      :working(job) => job.readings == record.work(db, id, user.id).readings
+      :reviewing(review) => review.is_of(db, id, user.id)
+    }
+  }
+
   if authoring.find(db, user, id) is some(authored) {
     return :teaching(authored, results.of_exercise(db, user, id))
   }

@@ -6,6 +6,7 @@ import ../share/exercise { Outcome }
 import ./access
 import ./account
 import ./par
+import ./record
 import ./reviews { Review }
 import ./state { State }
 import ./steps
@@ -23,15 +24,25 @@ pub data Score {
 
 pub Score is fields.Fields
 
+pub spec fn Score.is_of(self, db: State, id: Text) -> Bool {
+  @outcome == record.outcome(db, id, @trainee_id)
+}
+
 // `scores` has those who have started, best first. `times_tested` has a count for each point.
 pub data Results { scores: List<Score>, times_tested: List<Int>, par_minutes: Int }
 
 pub fn of_exercise(db: State, user: User, id: Str) -> Results {
+  claim if succeeds {
+    every score in result.scores { score.is_of(db, id) }
+  }
+
   saved = access.exercise(db, user, id)
   attempts = access.attempts(db, user, id)
   broken = access.broken_stretch(db, user, id) else panic("an instructor sees every break")
   var scores = List<Score>(), times_tested = List.filled(saved.points.size, 0)
   for (trainee_id, attempt) in attempts {
+    invariant every score in scores { score.is_of(db, id) }
+
     steps.Totals { tests, minutes, wasted_minutes, .. } =
       steps.totals(steps.replay(saved.points, attempt.readings))
     name = account.name_of(db, trainee_id)
@@ -59,6 +70,8 @@ fn place_of(score: Score, scores: [Score]) -> Int? {
 pub data TraineeReview { name: Text, review: Review }
 
 export query review(staff: Staff, db: State, id: Text, trainee_id: Text) -> TraineeReview {
+  claim if succeeds { result.review.is_of(db, id, trainee_id) }
+
   user = User.of_staff(staff)
   attempt = access.attempt(db, user, id, trainee_id)
     else fail calls.not_found("That trainee hasn't started this exercise.")

@@ -4,6 +4,7 @@ import ../share/exercise { Outcome }
 import ../share/line { Point }
 import ./access
 import ./par
+import ./record
 import ./search { Suspects }
 import ./state { Attempt, Exercise, State }
 import ./steps { Step, Totals }
@@ -19,6 +20,17 @@ pub data Review {
   left: Suspects,
   par_steps: List<Step>,
   par_minutes: Int,
+}
+
+// Whether this is true to the exercise, and to what this trainee has saved on it.
+pub spec fn Review.is_of(self, db: State, id: Text, trainee_id: Text) -> Bool {
+  work = record.work(db, id, trainee_id)
+  db.exercises.row(id)?.points == @points
+    and record.broken(db, id) == @broken
+    and @named == work.named
+    and @outcome == record.outcome(db, id, trainee_id)
+    and @left.are_left_by(@points.size, work.readings)
+    and @steps == steps.replay(@points, work.readings)
 }
 
 // A review gives away the break, so this returns none while that's hidden from the user.
@@ -47,6 +59,8 @@ pub fn outcome(saved: Exercise, attempt: Attempt, broken: Size?) -> Outcome {
     == (attempt.named is some(stretch)
       and broken is some(actual)
       and search.credit(saved.points.size, attempt.readings, stretch, actual) == :full)
+
+  claim result == record.outcome_of(saved, attempt, broken)
 
   named = attempt.named else {
     if attempt.readings.is_empty() { return :not_started }
