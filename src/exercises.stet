@@ -14,13 +14,19 @@ import ./steps
 // A trainee is told how they've done, and an instructor how the class has.
 pub type Progress = own(outcome: Outcome, minutes: Int) | class(started: Int, diagnosed: Int)
 
+// Whether a trainee's card is true to what they've saved on this exercise.
+spec fn Progress.is_of(self, db: State, id: Text, trainee_id: Text) -> Bool {
+  opaque
+  :own(outcome, minutes) = self else return true
+  outcome == record.outcome(db, id, trainee_id)
+    and minutes == record.minutes(record.line(db, id), record.work(db, id, trainee_id).readings)
+}
+
 pub data Listed { key id: Text, title: Text, points: List<Point>, stage: Stage, progress: Progress }
 
 export query list(user: User, db: State) -> List<Listed> {
   claim if succeeds {
-    every listed in result {
-      if listed.progress is :own(outcome, _) { outcome == record.outcome(db, listed.id, user.id) }
-    }
+    every listed in result { listed.progress.is_of(db, listed.id, user.id) }
   }
 
   access.exercises(db, user).map(((id, saved)) => Listed {
@@ -34,7 +40,7 @@ export query list(user: User, db: State) -> List<Listed> {
 
 fn progress(db: State, user: User, id: Str, saved: Exercise) -> Progress {
   proved require db.exercises.row(id) == saved
-  claim if succeeds and result is :own(outcome, _) { outcome == record.outcome(db, id, user.id) }
+  claim if succeeds { result.is_of(db, id, user.id) }
 
   if access.is_instructor(user) {
     attempts = access.attempts(db, user, id)
@@ -43,7 +49,7 @@ fn progress(db: State, user: User, id: Str, saved: Exercise) -> Progress {
 
   own = access.own_attempt(db, user, id)
   outcome = reviews.outcome(saved, own, access.broken_stretch(db, user, id))
-  :own(outcome, steps.totals(steps.replay(saved.points, own.readings)).minutes)
+  :own(outcome, steps.spent(saved.points, own.readings).minutes)
 }
 
 // All that a trainee knows while they're looking for the break.

@@ -3,6 +3,7 @@
 // that one slip can't change both.
 import server/private_rows
 import ../share/exercise { Outcome }
+import ../share/line { Point }
 import ./search { Reading, is_possible }
 import ./state { Attempt, Exercise, State }
 
@@ -34,4 +35,38 @@ pub spec fn outcome_of(saved: Exercise, attempt: Attempt, actual: Size?) -> Outc
   }
 
   if is_the_only_one_left { :full } else { :lucky }
+}
+
+// ## Minutes
+
+pub spec fn line(db: State, id: Text) -> [Point] {
+  saved = db.exercises.row(id) else return []
+  saved.points
+}
+
+// Every test is charged at its own point's cost, whatever it told.
+pub spec fn minutes(points: [Point], readings: [Reading]) -> Int {
+  readings.sum(reading => cost(points, reading))
+}
+
+pub spec fn cost(points: [Point], reading: Reading) -> Int {
+  points.get(reading.point)?.minutes else 0
+}
+
+pub spec fn wasted_tests(readings: [Reading]) -> Int {
+  range_list(0, readings.size).count(i => was_settled(readings, i))
+}
+
+pub spec fn wasted_minutes(points: [Point], readings: [Reading]) -> Int {
+  range_list(0, readings.size)
+    .sum(i => if was_settled(readings, i) { cost(points, readings[i]) } else { 0 })
+}
+
+// An earlier test had found a tone at least this far out, or none at least this near.
+pub spec fn was_settled(readings: [Reading], i: Int) -> Bool {
+  this = readings.get(i) else return false
+  any earlier in readings[..i] {
+    earlier.has_tone == this.has_tone
+      and if this.has_tone { earlier.point >= this.point } else { earlier.point <= this.point }
+  }
 }

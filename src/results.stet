@@ -24,8 +24,15 @@ pub data Score {
 
 pub Score is fields.Fields
 
+// Whether this is true to what its trainee has saved on this exercise.
 pub spec fn Score.is_of(self, db: State, id: Text) -> Bool {
+  points = record.line(db, id)
+  readings = record.work(db, id, @trainee_id).readings
   @outcome == record.outcome(db, id, @trainee_id)
+    and @name == (db.names.row(@trainee_id) else "")
+    and @tests == readings.size
+    and @minutes == record.minutes(points, readings)
+    and @wasted_minutes == record.wasted_minutes(points, readings)
 }
 
 // `scores` has those who have started, best first. `times_tested` has a count for each point.
@@ -44,7 +51,7 @@ pub fn of_exercise(db: State, user: User, id: Str) -> Results {
     invariant every score in scores { score.is_of(db, id) }
 
     steps.Totals { tests, minutes, wasted_minutes, .. } =
-      steps.totals(steps.replay(saved.points, attempt.readings))
+      steps.spent(saved.points, attempt.readings)
     name = account.name_of(db, trainee_id)
     outcome = reviews.outcome(saved, attempt, broken)
     scores.push(Score { trainee_id, name, outcome, tests, minutes, wasted_minutes })

@@ -31,13 +31,13 @@ pub spec fn Review.is_of(self, db: State, id: Text, trainee_id: Text) -> Bool {
     and @outcome == record.outcome(db, id, trainee_id)
     and @left.are_left_by(@points.size, work.readings)
     and @steps == steps.replay(@points, work.readings)
+    and @totals.are_of(@points, work.readings)
 }
 
 // A review gives away the break, so this returns none while that's hidden from the user.
 pub fn find(db: State, user: User, id: Str, attempt: Attempt) -> Review? {
   saved = access.exercise(db, user, id)
   broken = try access.broken_stretch(db, user, id)
-  taken = steps.replay(saved.points, attempt.readings)
   par_steps = par.route(saved.points, broken)
   Review {
     title: saved.title,
@@ -45,8 +45,8 @@ pub fn find(db: State, user: User, id: Str, attempt: Attempt) -> Review? {
     broken,
     named: attempt.named,
     outcome: outcome(saved, attempt, broken),
-    steps: taken,
-    totals: steps.totals(taken),
+    steps: steps.replay(saved.points, attempt.readings),
+    totals: steps.spent(saved.points, attempt.readings),
     left: search.suspects(saved.points.size, attempt.readings),
     par_steps,
     par_minutes: steps.totals(par_steps).minutes,

@@ -31,14 +31,28 @@ pub spec fn Suspects.are_left_by(self, point_count: Int, readings: [Reading]) ->
   }
 }
 
+// Each end is the line's own, or is next to a tested point, which a review may name.
+pub spec fn Suspects.end_at_tests(self, point_count: Int, readings: [Reading]) -> Bool {
+  (@first == 0 or any it in readings { it.has_tone and it.point == @first - 1 })
+    and (@last == point_count or any it in readings { not it.has_tone and it.point == @last })
+    and @first >= 0
+    and @last <= point_count
+    and every it in readings {
+      if it.has_tone { it.point < @first } else { it.point >= @last }
+    }
+}
+
 pub fn suspects(point_count: Size, readings: [Reading]) -> Suspects {
   claim result.are_left_by(point_count, readings)
+  claim result.end_at_tests(point_count, readings)
 
   var left = Suspects { first: 0, last: point_count }
   for done, reading in readings {
     invariant every stretch: Int {
       (left.first <= stretch <= left.last) == is_possible(stretch, point_count, readings[..done])
     }
+
+    invariant left.end_at_tests(point_count, readings[..done])
 
     if reading.has_tone {
       left.first = max(left.first, reading.point + 1)

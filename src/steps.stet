@@ -1,5 +1,6 @@
 // Replays a search for the review, one test at a time.
 import ../share/line { Point }
+import ./record
 import ./search { Reading, Suspects, is_possible, suspects }
 
 // One test, with the stretches that were possible before it and after it.
@@ -42,6 +43,9 @@ pub fn replay(points: [Point], readings: [Reading]) -> List<Step> {
       == (suspects(points.size, readings[..i]) == suspects(points.size, readings[..i + 1]))
   }
 
+  // That's the same as saying that an earlier test had settled its result.
+  claim every i, step in result { step.is_wasted == record.was_settled(readings, i) }
+
   List.filled_by(readings.size, i => {
     Reading { point, has_tone } = readings[i]
     before = suspects(points.size, readings[..i])
@@ -67,4 +71,36 @@ pub fn totals(steps: [Step]) -> Totals {
     wasted_tests: wasted.size,
     wasted_minutes: wasted.sum(step => step.minutes),
   }
+}
+
+pub spec fn Totals.are_of(self, points: [Point], readings: [Reading]) -> Bool {
+  @tests == readings.size
+    and @minutes == record.minutes(points, readings)
+    and @wasted_tests == record.wasted_tests(readings)
+    and @wasted_minutes == record.wasted_minutes(points, readings)
+}
+
+// What a trainee has spent on these tests.
+pub fn spent(points: [Point], readings: [Reading]) -> Totals {
+  claim result.are_of(points, readings)
+
+  taken = replay(points, readings)
+  proof waste_adds_up(points, readings, taken, taken.size)
+  totals(taken)
+}
+
+proof fn waste_adds_up(points: [Point], readings: [Reading], taken: [Step], count: Int) {
+  require 0 <= count <= taken.size and taken.size == readings.size
+  require every i, step in taken {
+    step.is_wasted == record.was_settled(readings, i)
+      and step.minutes == record.cost(points, readings[i])
+  }
+
+  claim taken[..count].filter(step => step.is_wasted).size
+    == range_list(0, count).count(i => record.was_settled(readings, i))
+  claim taken[..count].filter(step => step.is_wasted).sum(step => step.minutes)
+    == range_list(0, count)
+      .sum(i => if record.was_settled(readings, i) { record.cost(points, readings[i]) } else { 0 })
+
+  if count > 0 { waste_adds_up(points, readings, taken, count - 1) }
 }
