@@ -61,7 +61,7 @@ pub type Showing = teaching(Authored, Results) | working(Job) | reviewing(Review
 export query show(user: User, db: State, id: Text) -> Showing {
   claim if succeeds {
     match result {
-      :teaching(_, found) => every score in found.scores { score.is_of(db, id) }
+      :teaching(_, found) => found.are_of(db, id)
       :working(job) => job.readings == record.work(db, id, user.id).readings
       :reviewing(review) => review.is_of(db, id, user.id)
     }

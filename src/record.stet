@@ -7,6 +7,10 @@ import ../share/line { Point }
 import ./search { Reading, is_possible }
 import ./state { Attempt, Exercise, State }
 
+pub spec fn has_started(db: State, id: Text, trainee_id: Text) -> Bool {
+  db.attempts.row((id, trainee_id)) is not none
+}
+
 // A trainee who hasn't started has an empty attempt.
 pub spec fn work(db: State, id: Text, trainee_id: Text) -> Attempt {
   stored = db.attempts.row((id, trainee_id)) else return Attempt {}
