@@ -14,6 +14,14 @@ fn may_see(user: User, saved: Exercise) -> Bool { saved.stage != :draft or is_in
 
 // Returns the exercises that the user may see, with their ids, newest first.
 pub fn exercises(db: State, user: User) -> List<(Text, Exercise)> {
+  claim result.all_distinct(((id, _)) => id)
+  claim every (id, saved) in result { db.exercises.row(id) == saved }
+  claim every id: Text {
+    result.any(it => it.0 == id)
+      == (db.exercises.row(id) is some(saved)
+        and (saved.stage != :draft or user.role >= Role.instructor.rank()))
+  }
+
   db.exercises.all().reversed().to_list().filter(((_, saved)) => may_see(user, saved))
 }
 

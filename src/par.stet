@@ -21,6 +21,8 @@ pub fn route(points: [Point], broken: Size) -> List<Step> {
   steps.replay(points, readings)
 }
 
+pub fn minutes(points: [Point], broken: Size) -> Int { steps.totals(route(points, broken)).minutes }
+
 // Short runs are planned first, since a test splits a run into two shorter ones.
 fn best_plan(points: [Point]) -> Plan {
   var plan: Plan = Map()

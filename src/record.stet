@@ -4,6 +4,7 @@
 import server/private_rows
 import ../share/exercise { Outcome }
 import ../share/line { Point }
+import ./par
 import ./search { Reading, is_possible }
 import ./state { Attempt, Exercise, State }
 
@@ -72,5 +73,34 @@ pub spec fn was_settled(readings: [Reading], i: Int) -> Bool {
   any earlier in readings[..i] {
     earlier.has_tone == this.has_tone
       and if this.has_tone { earlier.point >= this.point } else { earlier.point <= this.point }
+  }
+}
+
+// This alone leans on the code. So it says whose par a screen shows, but not that par is right.
+pub spec fn par_minutes(db: State, id: Text) -> Int {
+  saved = db.exercises.row(id) else return 0
+  actual = broken(db, id) else return 0
+  par.minutes(saved.points, actual)
+}
+
+// What one exercise adds to a trainee's standing.
+pub spec data Share {
+  started: Int,
+  full_credits: Int,
+  wasted_minutes: Int,
+  minutes: Int,
+  over_par: Int,
+}
+
+pub spec fn share(db: State, id: Text, trainee_id: Text) -> Share {
+  points = line(db, id)
+  readings = work(db, id, trainee_id).readings
+  is_full = outcome(db, id, trainee_id) == :full
+  Share {
+    started: Int(has_started(db, id, trainee_id)),
+    full_credits: Int(is_full),
+    wasted_minutes: wasted_minutes(points, readings),
+    minutes: if is_full { minutes(points, readings) } else { 0 },
+    over_par: if is_full { minutes(points, readings) - par_minutes(db, id) } else { 0 },
   }
 }

@@ -47,6 +47,7 @@ pub spec fn Results.are_of(self, db: State, id: Text) -> Bool {
     }
     and are_placed(@scores)
     and are_best_first(@scores)
+    and @par_minutes == record.par_minutes(db, id)
 }
 
 // Only full credit has a place, which is 1 more than the number of quicker full credits.
@@ -98,7 +99,7 @@ pub fn of_exercise(db: State, user: User, id: Str) -> Results {
     for reading in attempt.readings { times_tested[reading.point] += 1 }
   }
 
-  par_minutes = steps.totals(par.route(saved.points, broken)).minutes
+  par_minutes = par.minutes(saved.points, broken)
   Results { scores: ranked(scores), times_tested, par_minutes }
 }
 
