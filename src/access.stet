@@ -12,15 +12,16 @@ pub fn is_instructor(user: User) -> Bool { user.role >= Role.instructor.rank() }
 
 fn may_see(user: User, saved: Exercise) -> Bool { saved.stage != :draft or is_instructor(user) }
 
+pub spec fn is_visible(db: State, user: User, id: Text) -> Bool {
+  db.exercises.row(id) is some(saved)
+    and (saved.stage != :draft or user.role >= Role.instructor.rank())
+}
+
 // Returns the exercises that the user may see, with their ids, newest first.
 pub fn exercises(db: State, user: User) -> List<(Text, Exercise)> {
   claim result.all_distinct(((id, _)) => id)
   claim every (id, saved) in result { db.exercises.row(id) == saved }
-  claim every id: Text {
-    result.any(it => it.0 == id)
-      == (db.exercises.row(id) is some(saved)
-        and (saved.stage != :draft or user.role >= Role.instructor.rank()))
-  }
+  claim every id: Text { result.any(it => it.0 == id) == is_visible(db, user, id) }
 
   db.exercises.all().reversed().to_list().filter(((_, saved)) => may_see(user, saved))
 }

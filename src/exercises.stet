@@ -25,6 +25,10 @@ spec fn Progress.is_of(self, db: State, id: Text, trainee_id: Text) -> Bool {
 pub data Listed { key id: Text, title: Text, points: List<Point>, stage: Stage, progress: Progress }
 
 export query list(user: User, db: State) -> List<Listed> {
+  claim succeeds and every id: Text {
+    result.any(it => it.id == id) == access.is_visible(db, user, id)
+  }
+
   claim if succeeds {
     every listed in result { listed.progress.is_of(db, listed.id, user.id) }
   }
@@ -59,6 +63,7 @@ pub data Job { id: Text, title: Text, report: Text, points: List<Point>, reading
 pub type Showing = teaching(Authored, Results) | working(Job) | reviewing(Review)
 
 export query show(user: User, db: State, id: Text) -> Showing {
+  claim succeeds == access.is_visible(db, user, id)
   claim if succeeds {
     match result {
       :teaching(_, found) => found.are_of(db, id)

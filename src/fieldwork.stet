@@ -3,9 +3,32 @@ import calls
 import server/backend { User }
 import server/private_rows { Private }
 import ./access
-import ./state { State }
+import ./record
+import ./roles { Role }
+import ./state { Attempt, State }
+
+spec fn may_work(db: State, user: User, id: Text) -> Bool {
+  user.role < Role.instructor.rank()
+    and db.exercises.row(id)?.stage == :open
+    and record.work(db, id, user.id).named is none
+}
 
 export mutation test_point(user: User, edit db: State, id: Text, point: Size) {
+  spec was = record.work(old db, id, user.id)
+  spec is_new_point =
+    point < record.line(old db, id).size and not was.readings.any(it => it.point == point)
+  claim succeeds == (may_work(old db, user, id) and is_new_point)
+
+  // It adds one reading, at the point that was asked for. The rules in state.stet say that it's
+  // true.
+  claim if succeeds {
+    now = record.work(db, id, user.id)
+    now.readings.size == was.readings.size + 1
+      and now.readings.last()?.point == point
+      and now.named is none
+      and db.attempts.differs_only_at(old db.attempts, (id, user.id))
+  }
+
   exercise = access.exercise_to_work_on(db, user, id)
   if point >= exercise.points.size { fail calls.invalid("That point isn't on this line.") }
 
@@ -19,6 +42,12 @@ export mutation test_point(user: User, edit db: State, id: Text, point: Size) {
 }
 
 export mutation diagnose(user: User, edit db: State, id: Text, stretch: Size) {
+  claim succeeds == (may_work(old db, user, id) and stretch <= record.line(old db, id).size)
+  claim if succeeds {
+    record.work(db, id, user.id) == Attempt { ..record.work(old db, id, user.id), named: stretch }
+      and db.attempts.differs_only_at(old db.attempts, (id, user.id))
+  }
+
   exercise = access.exercise_to_work_on(db, user, id)
   if stretch > exercise.points.size { fail calls.invalid("That stretch isn't on this line.") }
 
