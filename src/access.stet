@@ -20,6 +20,7 @@ pub spec fn is_visible(db: State, user: User, id: Text) -> Bool {
 // Returns the exercises that the user may see, with their ids, newest first.
 pub fn exercises(db: State, user: User) -> List<(Text, Exercise)> {
   claim result.all_distinct(((id, _)) => id)
+  claim result.strictly_sorted((newer, older) => newer.0 > older.0)
   claim every (id, saved) in result { db.exercises.row(id) == saved }
   claim every id: Text { result.any(it => it.0 == id) == is_visible(db, user, id) }
 

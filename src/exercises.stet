@@ -7,6 +7,7 @@ import ./authoring { Authored }
 import ./record
 import ./results { Results }
 import ./reviews { Review }
+import ./roles { Role }
 import ./search { Reading }
 import ./state { Exercise, State }
 import ./steps
@@ -15,11 +16,11 @@ import ./steps
 pub type Progress = own(outcome: Outcome, minutes: Int) | class(started: Int, diagnosed: Int)
 
 // Whether a trainee's card is true to what they've saved on this exercise.
-spec fn Progress.is_of(self, db: State, id: Text, trainee_id: Text) -> Bool {
+spec fn Progress.is_of(self, db: State, id: Text, user: User) -> Bool {
   opaque
-  :own(outcome, minutes) = self else return true
-  outcome == record.outcome(db, id, trainee_id)
-    and minutes == record.minutes(record.line(db, id), record.work(db, id, trainee_id).readings)
+  :own(outcome, minutes) = self else return user.role >= Role.instructor.rank()
+  outcome == record.outcome(db, id, user.id)
+    and minutes == record.minutes(record.line(db, id), record.work(db, id, user.id).readings)
 }
 
 pub data Listed { key id: Text, title: Text, points: List<Point>, stage: Stage, progress: Progress }
@@ -30,7 +31,20 @@ export query list(user: User, db: State) -> List<Listed> {
   }
 
   claim if succeeds {
-    every listed in result { listed.progress.is_of(db, listed.id, user.id) }
+    every listed in result { listed.progress.is_of(db, listed.id, user) }
+  }
+
+  claim if succeeds {
+    visible = access.exercises(db, user)
+    result.size == visible.size and every i, (id, saved) in visible {
+      identical(result[i], Listed {
+        id,
+        title: saved.title,
+        points: saved.points,
+        stage: saved.stage,
+        progress: result[i].progress,
+      })
+    }
   }
 
   access.exercises(db, user).map(((id, saved)) => Listed {
@@ -44,7 +58,7 @@ export query list(user: User, db: State) -> List<Listed> {
 
 fn progress(db: State, user: User, id: Str, saved: Exercise) -> Progress {
   proved require db.exercises.row(id) == saved
-  claim if succeeds { result.is_of(db, id, user.id) }
+  claim if succeeds { result.is_of(db, id, user) }
 
   if access.is_instructor(user) {
     attempts = access.attempts(db, user, id)
