@@ -1,7 +1,7 @@
 import calls { Edit }
 import server/access_test { Customer }
-import server/scenarios { anonymous }
-import server/two_worlds
+import server/scenarios { TestClient, anonymous }
+import server/two_worlds { Worlds }
 import ./account { joined, signed_in }
 import ./authoring { as_it_is, mill_lane, opened }
 import ./fieldwork { work }
@@ -32,6 +32,7 @@ test "only staff can tell what a member's email address is" with scenarios {
       () => admin.post_call(Server.people.invite("Ann", "ann@example.com", :trainee)),
       () => admin.post_call(Server.people.invite("Ann", "amy@example.com", :trainee)),
     )
+    _ = opened(admin, mill_lane())  // so that there's an id to try the exercises' calls with
   })
 }
 
@@ -50,29 +51,83 @@ test "no call tells a trainee whether another has tested" with scenarios {
   })
 }
 
-// A test or a diagnosis is meant to tell. Ann's one test has a tone wherever the break is here.
-test "no other call tells a trainee where the break is" with scenarios {
+// Opens an exercise whose break is in a different stretch in each world, and returns its id.
+fn opened_either(edit worlds: Worlds, outsiders: [TestClient], first: Size, second: Size) -> Text {
+  ines = signed_in("admin")
+  id = ines.send(Server.authoring.create(mill_lane()))
+  _ = worlds.secretly_either(
+    owner: ines,
+    outsiders: outsiders,
+    () => ines.post_call(
+      Server.authoring.update(id, Edit.of(mill_lane(), mill_lane(broken: first)))
+    ),
+    () => ines.post_call(
+      Server.authoring.update(id, Edit.of(mill_lane(), mill_lane(broken: second)))
+    ),
+  )
+  ines.send(Server.authoring.open(as_it_is(ines, id)))
+  id
+}
+
+// Sends these tests and then these diagnoses, whether or not they're accepted. two_worlds compares
+// the replies.
+fn try_work(trainee: TestClient, id: Str, points: [Size], stretches: [Size]) {
+  for point in points {
+    _ = trainee.post_call(Server.fieldwork.test_point(id, point))
+  }
+
+  for stretch in stretches {
+    _ = trainee.post_call(Server.fieldwork.diagnose(id, stretch))
+  }
+}
+
+// Ann's one paid test has a tone in both worlds, and the rest of her calls are refused. A diagnosis
+// that's accepted is meant to show her the break, so the next test covers that.
+test "no call tells a trainee more about the break than their paid tests do" with scenarios {
   set_time_limit(5m)
   two_worlds.run(
     play,
     worlds => {
-      (ines, ann) = (signed_in("admin"), joined("ann"))
-      id = ines.send(Server.authoring.create(mill_lane()))
-      _ = worlds.secretly_either(
-        owner: ines,
-        outsiders: [ann, anonymous()],
-        () => ines.post_call(
-          Server.authoring.update(id, Edit.of(mill_lane(), mill_lane(broken: 1)))
-        ),
-        () => ines.post_call(
-          Server.authoring.update(id, Edit.of(mill_lane(), mill_lane(broken: 5)))
-        ),
-      )
-      ines.send(Server.authoring.open(as_it_is(ines, id)))
+      ann = joined("ann")
+      id = opened_either(edit worlds, [ann, anonymous()], 1, 5)
       work(ann, id, [0])
+      try_work(ann, id, [0, 5], [6])
     },
-    except: ["POST /_calls/fieldwork/test_point", "POST /_calls/fieldwork/diagnose"],
+    except: ["POST /_calls/fieldwork/diagnose"],
   )
+}
+
+// Every point reads differently in the two worlds, and Ann and Bo meet each kind of refusal. They
+// sign out before their screens can show them what they've earned.
+test "the reply to a test or a diagnosis is the same wherever the break is" with scenarios {
+  set_time_limit(5m)
+  two_worlds.run(play, worlds => {
+    (ann, bo) = (joined("ann"), joined("bo"))
+    id = opened_either(edit worlds, [ann, bo], 0, 5)
+    everywhere: List<Size> = [6, 5, 4, 3, 2, 1, 0]
+    try_work(ann, id, everywhere + everywhere, everywhere)
+    try_work(ann, id, everywhere, [])
+    signed_in("admin").send(Server.authoring.close(id))
+    try_work(bo, id, everywhere, everywhere)
+    for trainee in [ann, bo] { expect trainee.post("/_calls/sign_out", "").status() == 204 }
+  })
+}
+
+// The exercise that's opened afterward would show a gap in the ids.
+test "no call tells a trainee that there's a draft, even if they have its id" with scenarios {
+  set_time_limit(5m)
+  two_worlds.run(play, worlds => {
+    (ines, ann) = (signed_in("admin"), joined("ann"))
+    created = worlds.secretly(
+      owner: ines,
+      outsiders: [ann],
+      () => ines.post_call(Server.authoring.create(mill_lane())),
+    )
+    draft_id = created.text_at("")
+    expect draft_id.size == 32
+    try_work(ann, draft_id, [0, 5], [6, 3])
+    work(ann, opened(ines, mill_lane()), [0])
+  })
 }
 
 // List what a lower role may use after `except`, so that a route that's added later is refused too.
