@@ -38,3 +38,6 @@ A trainee's work:
 - The points on a line need different names.
 - An exercise can be deleted only until a trainee has tested or diagnosed on it. Each trainee gets one attempt, so to run it again, make a copy.
 - In the comparison, only full credit gets a place, or counts toward the quickest and the average time. Equal minutes share a place.
+- Standings go by the number of full credits, and then by the minutes against par on those exercises.
+- Someone who is promoted, demoted or disabled stays in the comparison and the standings, with their place.
+- A test that's on its way when its trainee is promoted still counts. A change that's on its way when its instructor is demoted is refused.

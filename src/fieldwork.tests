@@ -12,7 +12,7 @@ pub fn work(trainee: TestClient, id: Str, points: [Size], named: Size? = none) {
   if named is some(stretch) { trainee.send(Server.fieldwork.diagnose(id, stretch)) }
 }
 
-fn readings_of(trainee: TestClient, id: Str) -> List<(Int, Bool)> {
+pub fn readings_of(trainee: TestClient, id: Str) -> List<(Int, Bool)> {
   :working(job) = trainee.send(Server.exercises.show(id)) else panic("they've finished")
   job.readings.map(reading => (Int(reading.point), reading.has_tone))
 }
@@ -39,7 +39,7 @@ test "a repeated test, or one that's off the line, is refused and costs nothing"
   })
 }
 
-fn expect_no_work(client: TestClient, id: Str, reason: Str) {
+pub fn expect_no_work(client: TestClient, id: Str, reason: Str) {
   expect work(client, id, [0]) fails e and e.message.contains(reason)
   expect work(client, id, [], named: 0) fails e and e.message.contains(reason)
 }
