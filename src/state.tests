@@ -91,6 +91,15 @@ test "every line has one break" {
   expect not is_allowed("ines", db => db.exercises.remove("draft"))
 }
 
+test "a line can't be shortened past its break" {
+  costs = List.filled(each(1, 2), 5)
+  expect is_allowed("ines", db => set_points(edit db, "draft", costs)) == (costs.size == 2)
+}
+
+fn set_points(edit db: State, id: Str, costs: [Int]) {
+  _ = db.exercises.update(id, row => { row.points = points_costing(costs) })
+}
+
 test "only its trainee adds to an attempt, while the exercise is open" {
   expect is_allowed(
     "ann",
@@ -99,6 +108,13 @@ test "only its trainee adds to an attempt, while the exercise is open" {
   expect not is_allowed(each("bo", "ines"), db => put_work(edit db, "open", "ann", [0, 2]))
   expect not is_allowed("ines", db => put_work(edit db, "open", "ines", [0]))
   expect not is_allowed("ann", db => put_work(edit db, each("draft", "closed"), "ann", [0]))
+}
+
+test "an attempt is both filed under its trainee and owned by them" {
+  (trainee, owner) = (each("cy", "di"), each("cy", "di"))
+  row = Private(owner, Attempt { named: 0 })
+  expect is_allowed("cy", db => db.attempts.put(("open", trainee), row))
+    == (trainee == "cy" and owner == "cy")
 }
 
 test "no test or diagnosis is taken back" {
