@@ -5,6 +5,7 @@ import server/private_rows { Private }
 import ./access
 import ./record
 import ./roles { Role }
+import ./search { Reading }
 import ./state { Attempt, State }
 
 spec fn may_work(db: State, user: User, id: Text) -> Bool {
@@ -19,12 +20,11 @@ export mutation test_point(user: User, edit db: State, id: Text, point: Size) {
     point < record.line(old db, id).size and not was.readings.any(it => it.point == point)
   claim succeeds == (may_work(old db, user, id) and is_new_point)
 
-  // It adds one reading, at the point that was asked for. The rules in state.stet say that it's
-  // true.
+  // It adds one true reading, at the point that was asked for.
   claim if succeeds {
     now = record.work(db, id, user.id)
-    now.readings.size == was.readings.size + 1
-      and now.readings.last()?.point == point
+    record.broken(db, id) is some(broken)
+      and identical(now.readings, was.readings + [Reading { point, has_tone: point < broken }])
       and now.named is none
       and db.attempts.differs_only_at(old db.attempts, (id, user.id))
   }
