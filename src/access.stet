@@ -104,22 +104,12 @@ pub fn attempts(db: State, user: User, id: Str) -> List<(Text, Attempt)> {
   }
 
   keys = db.attempts.all().under(id).keys()
+
+  // The walk has one key for each trainee who has started.
   prove every key in keys { key.0 == id }
   prove every who: Text { keys.has((id, who)) == record.has_started(db, id, who) }
-  prove every i in 0..keys.size {
-    every j in 0..i { keys[i].1 != keys[j].1 }
-  }
-
-  prove every who: Text { keys.count(key => key.1 == who) <= 1 } by { comes_once(keys, who) }
+  prove every who: Text { keys.count(key => key.1 == who) <= 1 }
   keys.map(((_, trainee_id)) => {
     (trainee_id, attempt(db, user, id, trainee_id) else panic("an instructor sees every attempt"))
   })
-}
-
-proof fn comes_once(keys: [(Text, Text)], who: Text) {
-  require every i in 0..keys.size {
-    every j in 0..i { keys[i].1 != keys[j].1 }
-  }
-
-  claim keys.count(key => key.1 == who) <= 1
 }

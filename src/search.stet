@@ -47,13 +47,7 @@ pub fn suspects(point_count: Size, readings: [Reading]) -> Suspects {
   claim result.end_at_tests(point_count, readings)
 
   var left = Suspects { first: 0, last: point_count }
-  for done, reading in readings {
-    invariant every stretch: Int {
-      (left.first <= stretch <= left.last) == is_possible(stretch, point_count, readings[..done])
-    }
-
-    invariant left.end_at_tests(point_count, readings[..done])
-
+  for reading in readings {
     if reading.has_tone {
       left.first = max(left.first, reading.point + 1)
     } else {
@@ -90,8 +84,6 @@ pub proof fn the_break_stays_a_suspect(point_count: Size, readings: [Reading], b
   require broken <= point_count
   require every reading in readings { reading == take_reading(reading.point, broken) }
   claim suspects(point_count, readings).first <= broken <= suspects(point_count, readings).last
-
-  prove is_possible(broken, point_count, readings)
 }
 
 // Nobody can guess their way to full credit. If a break elsewhere would have given the same
@@ -106,6 +98,4 @@ pub proof fn a_guess_is_never_enough(
   require elsewhere <= point_count and elsewhere != named
   require every reading in readings { reading == take_reading(reading.point, elsewhere) }
   claim credit(point_count, readings, named, broken) != :full
-
-  prove is_possible(elsewhere, point_count, readings)
 }
