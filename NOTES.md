@@ -12,7 +12,7 @@ Who may see and do what:
 - A visitor sees only the forms for signing in, joining and choosing a password.
 - A trainee sees the exercises that have been opened, and their own work on them. They never see a draft.
 - A trainee never sees another trainee's tests, minutes or diagnosis, or whether they have any.
-- A trainee isn't shown the break until they've named a stretch, or the exercise has closed.
+- A trainee isn't shown the break until they've named a stretch, or the exercise has closed. A refused test or diagnosis tells them nothing about it.
 - Only an instructor lays out, changes, opens, closes or deletes an exercise. Instructors see every break and everyone's work, so they can't test or diagnose.
 - An admin is an instructor who also gives out roles.
 
@@ -29,6 +29,7 @@ A trainee's work:
 - A diagnosis names one of its line's stretches.
 - A diagnosis is final, and no test comes after it.
 - A diagnosis earns full credit only when the trainee's own tests leave one possible stretch, and they name it.
+- A trainee's minutes are the sum of their tested points' costs, on every screen.
 
 ## Other rules
 - A line has 1 to 20 test points, and each costs 1 to 480 whole minutes, whatever was tested before it.

@@ -17,22 +17,41 @@ For every change that the server can save (src/state.stet and src/rules.stet):
 - A saved test has a tone if its point is before the break, and none if it's after.
 - A trainee adds only to their own work, and only while the exercise is open. No point is saved twice in it.
 - No test or diagnosis is changed or removed, and no test follows a diagnosis.
+- A diagnosis names a stretch that's on its line.
 
-For the functions that mark a search (src/search.stet and src/steps.stet):
-- Full credit is given exactly when the break is named and the tests leave no other stretch. That the marking is handed the right trainee's tests is only tested.
-- A test is marked as nothing new exactly when it leaves the same stretches as before.
+For a trainee's two actions (src/fieldwork.stet):
+- A test or a diagnosis is accepted exactly when they're a trainee who hasn't diagnosed, the exercise is open, and they name an untested point or a stretch on its line.
+- It then saves the reading or the stretch that they asked for, and changes no other attempt.
 
-For the query behind an exercise's screen (src/secrecy.stet):
-- What a trainee is sent doesn't depend on another trainee's work.
-- Until they diagnose or the exercise closes, it tells them nothing about the break beyond their own saved tests.
+For the replies behind the screens. Each is held to src/record.stet, which says what the saved rows earn, apart from the code:
+- A trainee's list has every opened exercise and no draft, and they can open just those.
+- The outcome in a review, the list or the comparison comes from that trainee's own saved work. It's full credit exactly when they named the break and their tests leave no other stretch.
+- Their minutes there are the sum of their tested points' costs. A test counts as nothing new exactly when an earlier one had settled its result.
+- A review has each test once, in order, with exactly the stretches that were possible before it and after it.
+- The comparison has everyone who started, once, by outcome and then by minutes. Full credit gets a place, and nothing else does. A quicker one gets a better place, and equal minutes share one.
+- The standings have everyone who started, once, in order, with their sums over all of the exercises. Time spent and par count only full credit.
+- The review, the comparison and the standings use the par that src/par.stet gives for that line and break. That this par is right is only tested.
 
-These proofs trust Stet's store and its sign-in, and say nothing about a call that panics.
+For what's hidden from a trainee (src/secrecy.stet):
+- The replies to the list, an exercise's screen, a test and a diagnosis, including their refusals, don't depend on a draft or on another trainee's work. Nor do they depend on a break, until the trainee diagnoses or its exercise closes.
+- After an accepted test, those replies tell only which side of that point the break is on. After an accepted diagnosis, they uncover only that exercise's break. After a refusal, they tell nothing more.
+
+The compiler also checks that only the functions listed in src/main.stet look inside a break or an attempt.
+
+These proofs trust Stet's store and its sign-in, and end where an export returns. They say nothing about the page, a call that panics, or timing. The secrecy proofs cover just those four calls, so a new one needs its own.
+
+## What's checked as it runs
+- That only an instructor sets someone else's name. This isn't proved, and is checked at each change, as the proved rules on saved data also are.
+- The limits on titles, names, costs and a line's length, as each request is read.
+- Rows that another release saved. A release won't start unless each line has one break, each reading is true, no point is charged twice and each diagnosis is on its line.
 
 ## What's only tested
-- That no other call gives away the break or someone else's tests, by playing a scene twice with different secrets.
-- That a proper call is accepted and saves what was asked, and that a refusal says why.
+- That the running server gives away no break, draft or other trainee's test through any call, by playing a scene twice with different secrets. That leaves out choosing a password, which those tests can't make up.
+- That the server agrees with a plain model, and doesn't panic, over made-up lessons (src/record.tests). That includes the counts of who has started, who has diagnosed and who tested each point.
+- That an instructor's proper call is accepted and saves what was asked, and that a refusal says why.
+- That saved work lasts through a change of role, and that a demoted instructor loses sight of what's hidden. Everything else about accounts is only tested too.
 - That par comes from the best plan, against every possible plan for lines of up to seven points.
-- Totals, places and standings, and everything on the page.
+- Everything on the page, including the quickest and average times and a trainee's running total, which it works out itself.
 - Calls made at once, screens that are out of date, lost replies, crashes and restarts.
 
 ## Ready-made parts
