@@ -96,12 +96,22 @@ fn status_during_change(slow_call: Call, member_id: Str, role: Role) -> Int {
   statuses[0]
 }
 
-test "a test that's on its way when its trainee is promoted still counts" with scenarios {
+// Ann can look at the break before she sends the rest of her request.
+test "a test or a diagnosis that's held back until its trainee is promoted is refused"
+    with scenarios {
   play(() => {
     (id, (ann, ann_id)) = (opened(signed_in("admin"), mill_lane()), invited("ann"))
-    testing = ann.with_slow_body(1s).new_call(Server.fieldwork.test_point(id, 0))
-    expect status_during_change(testing, ann_id, :instructor) == 200
-    expect comparison(ann, id) == ["ann: working, 4 min, place 0"]
+    call = each(Server.fieldwork.test_point(id, 3), Server.fieldwork.diagnose(id, 3))
+    expect status_during_change(ann.with_slow_body(10s).new_call(call), ann_id, :instructor) == 403
+    expect comparison(ann, id).is_empty()
+  })
+}
+
+test "a read that's held back until its instructor is demoted is refused" with scenarios {
+  play(() => {
+    (id, (ann, ann_id)) = (opened(signed_in("admin"), mill_lane()), invited("ann", :instructor))
+    reading = ann.with_slow_body(1s).new_call(Server.authoring.one(id))
+    expect status_during_change(reading, ann_id, :trainee) == 403
   })
 }
 
