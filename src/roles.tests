@@ -1,7 +1,7 @@
 // What happens to someone's saved work when their role changes.
 import tasks
 import test_tabs { css }
-import server/scenarios { Call, TestClient, becomes_true }
+import server/scenarios { Call, Reply, TestClient, becomes_true }
 import ./account { joined, signed_in }
 import ./authoring { mill_lane, opened }
 import ./exercises
@@ -88,12 +88,14 @@ test "a trainee who is disabled keeps their results, and can't be withdrawn" wit
   })
 }
 
-// Sends a slow call, and changes a role while that's on its way. Returns the call's status.
-fn status_during_change(slow_call: Call, member_id: Str, role: Role) -> Int {
+// ## Calls that are on their way
+
+// Sends a slow call, and changes a role while that's on its way.
+fn reply_during_change(slow_call: Call, member_id: Str, role: Role) -> Reply {
   both = [copy slow_call, signed_in("admin").new_call(Server.people.set_role(member_id, role))]
-  statuses = tasks.map_index(2, i => both[i].send().status())
-  expect statuses[1] == 200
-  statuses[0]
+  replies = tasks.map_index(2, i => both[i].send())
+  expect replies[1].status() == 200
+  replies[0]
 }
 
 // Ann can look at the break before she sends the rest of her request.
@@ -102,7 +104,8 @@ test "a test or a diagnosis that's held back until its trainee is promoted is re
   play(() => {
     (id, (ann, ann_id)) = (opened(signed_in("admin"), mill_lane()), invited("ann"))
     call = each(Server.fieldwork.test_point(id, 3), Server.fieldwork.diagnose(id, 3))
-    expect status_during_change(ann.with_slow_body(10s).new_call(call), ann_id, :instructor) == 403
+    held = ann.with_slow_body(10s).new_call(call)
+    expect reply_during_change(held, ann_id, :instructor).status() == 403
     expect comparison(ann, id).is_empty()
   })
 }
@@ -111,7 +114,7 @@ test "a read that's held back until its instructor is demoted is refused" with s
   play(() => {
     (id, (ann, ann_id)) = (opened(signed_in("admin"), mill_lane()), invited("ann", :instructor))
     reading = ann.with_slow_body(1s).new_call(Server.authoring.one(id))
-    expect status_during_change(reading, ann_id, :trainee) == 403
+    expect reply_during_change(reading, ann_id, :trainee).status() == 403
   })
 }
 
@@ -119,7 +122,54 @@ test "a change that's on its way when its instructor is demoted is refused" with
   play(() => {
     (id, (ann, ann_id)) = (opened(signed_in("admin"), mill_lane()), invited("ann", :instructor))
     closing = ann.with_slow_body(1s).new_call(Server.authoring.close(id))
-    expect status_during_change(closing, ann_id, :trainee) == 403
+    expect reply_during_change(closing, ann_id, :trainee).status() == 403
     expect ann.send(Server.exercises.list()).map(it => it.stage) == [:open]
+  })
+}
+
+fn reads(client: TestClient, id: Str, trainee_id: Str) -> List<Call> {
+  [
+    client.new_call(Server.exercises.list()),
+    client.new_call(Server.exercises.show(id)),
+    client.new_call(Server.authoring.one(id)),
+    client.new_call(Server.results.review(id, trainee_id)),
+    client.new_call(Server.standings.list()),
+    client.new_call(Server.people.list()),
+  ]
+}
+
+// Each comes with the roles that may make it.
+fn writes(client: TestClient, id: Str, trainee_id: Str) -> List<(Call, List<Role>)> {
+  [
+    (client.new_call(Server.fieldwork.test_point(id, 0)), [:trainee]),
+    (client.new_call(Server.fieldwork.diagnose(id, 0)), [:trainee]),
+    (client.new_call(Server.authoring.create(mill_lane())), [:instructor, :admin]),
+    (client.new_call(Server.authoring.close(id)), [:instructor, :admin]),
+    (client.new_call(Server.people.set_disabled(trainee_id, true)), [:instructor, :admin]),
+    (client.new_call(Server.people.set_role(trainee_id, :instructor)), [:admin]),
+  ]
+}
+
+test "a call is answered for the role that its caller has once all of it has arrived"
+    with scenarios {
+  set_time_limit(2m)
+  play(() => {
+    (was, now) = (Role.all[each(0..Role.all.size)], Role.all[each(0..Role.all.size)])
+    (id, (ann, ann_id), (bo, bo_id)) =
+      (opened(signed_in("admin"), mill_lane()), invited("ann"), invited("bo"))
+    work(bo, id, [2])
+    slow = ann.with_slow_body(each(1s, 10s))
+    for i, held in reads(slow, id, bo_id) {
+      signed_in("admin").send(Server.people.set_role(ann_id, was))
+      late = reply_during_change(held, ann_id, now)
+      prompt = reads(ann, id, bo_id)[i].send()
+      expect (late.status(), late.body) == (prompt.status(), prompt.body)
+    }
+
+    for (held, allowed) in writes(slow, id, bo_id) {
+      signed_in("admin").send(Server.people.set_role(ann_id, was))
+      late = reply_during_change(held, ann_id, now)
+      expect late.status() == if allowed.has(now) { 200 } else { 403 }
+    }
   })
 }
