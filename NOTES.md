@@ -15,6 +15,7 @@ Who may see and do what:
 - A trainee isn't shown the break until they've named a stretch, or the exercise has closed. A refused test or diagnosis tells them nothing about it.
 - Only an instructor lays out, changes, opens, closes or deletes an exercise. Instructors see every break and everyone's work, so they can't test or diagnose.
 - An admin is an instructor who also gives out roles.
+- A call goes by the role that its caller has once all of it has arrived.
 
 The line:
 - Every line has exactly one break, on one of its stretches.
@@ -41,4 +42,3 @@ A trainee's work:
 - In the comparison, only full credit gets a place, or counts toward the quickest and the average time. Equal minutes share a place.
 - Standings go by the number of full credits, and then by the minutes against par on those exercises.
 - Someone who is promoted, demoted or disabled stays in the comparison and the standings, with their place.
-- A test that's on its way when its trainee is promoted still counts. A change that's on its way when its instructor is demoted is refused.

@@ -36,5 +36,8 @@ pub fn add(edit router: backend.Router) {
 
 // Says who sent each request.
 pub fn identify(request: backend.Credentials) -> backend.Identity {
+  // A caller can hold a body back until their role has changed. `:down` has the server read the
+  // rest, and then ask again.
+  if request.with_body() is none { return :down }
   backend.identify(request, database.members())
 }
