@@ -171,3 +171,20 @@ test "a copy is a draft of its own, which can be changed and deleted" with scena
     expect tab.address() == "/" and ines.send(Server.exercises.list()).map(it => it.id) == [id]
   })
 }
+
+// ## Work that hasn't been saved
+
+test "a line that's being laid out lasts through a reload" with scenarios, test_tabs {
+  play(() => {
+    tab = signed_in("admin").open_tab("/new")
+    tab.type("Title", "Mill Lane")
+    tab.click("Add a point")
+    tab.type("Name of point 1", "Corner")
+    tab.type("Minutes at point 1", "17")
+    tab.click("Stretch B")
+    tab.reload()
+    expect tab.texts(css(".stop b")) == ["Exchange", "Corner", "House"]
+    tab.click("Save draft")
+    expect tab.is_visible("The break is in stretch B, between Corner and the house.")
+  })
+}
