@@ -1,5 +1,5 @@
-import test_tabs { css }
-import server/scenarios { TestClient }
+import test_tabs { BrowserTab, css }
+import server/scenarios { TestClient, wait }
 import ../share/line { points_costing }
 import ./account { joined, signed_in }
 import ./exercises
@@ -186,5 +186,69 @@ test "a line that's being laid out lasts through a reload" with scenarios, test_
     expect tab.texts(css(".stop b")) == ["Exchange", "Corner", "House"]
     tab.click("Save draft")
     expect tab.is_visible("The break is in stretch B, between Corner and the house.")
+  })
+}
+
+type Editing = retitle | add_point | remove_point | change_kind | change_cost | move_break
+
+fn make_edit(tab: BrowserTab, editing: Editing) {
+  match editing {
+    :retitle => tab.type("Title", "Mill Road")
+    :add_point => tab.click("Add a point")
+    :remove_point => tab.click("Remove point 1")
+    :change_kind => tab.type("Kind of point 1", "Manhole")
+    :change_cost => tab.type("Minutes at point 1", "99")
+    :move_break => tab.click("Stretch A")
+  }
+}
+
+// Opens the editor on a line that could be saved as it is.
+fn editor(instructor: TestClient, is_new: Bool) -> BrowserTab {
+  if not is_new {
+    id = instructor.send(Server.authoring.create(mill_lane()))
+    return instructor.open_tab("/exercises/{id}/edit")
+  }
+
+  tab = instructor.open_tab("/new")
+  tab.type("Title", "Mill Lane")
+  tab.click("Start from Town street")
+  tab.click("Stretch D")
+  tab
+}
+
+fn form_contents(tab: BrowserTab) -> List<Text> {
+  var contents = tab.texts(css(".broken .tag")) + [tab.value("Title")]
+  for number in 1..=tab.count(css(".point")) {
+    for part in ["Name of", "Kind of", "Minutes at"] {
+      contents.push(tab.value("{part} point {number}"))
+    }
+  }
+
+  contents
+}
+
+type Leaving = reload | link_and_back | close_tab
+
+test "every kind of edit is still there after every way of leaving the editor"
+    with scenarios, test_tabs {
+  set_time_limit(2m)
+  play(() => {
+    ines = signed_in("admin")
+    var tab = editor(ines, each(true, false))
+    make_edit(tab, Editing.all[each(0..Editing.all.size)])
+    (address, contents) = (tab.address(), form_contents(tab))
+    match Leaving.all[each(0..Leaving.all.size)] {
+      :reload => tab.reload()
+      :link_and_back => {
+        tab.click("Standings")
+        tab.back()
+      }
+      :close_tab => {
+        tab.close()
+        tab = ines.open_tab(address)
+      }
+    }
+
+    expect form_contents(tab) == contents
   })
 }
