@@ -42,3 +42,4 @@ A trainee's work:
 - In the comparison, only full credit gets a place, or counts toward the quickest and the average time. Equal minutes share a place.
 - Standings go by the number of full credits, and then by the minutes against par on those exercises.
 - Someone who is promoted, demoted or disabled stays in the comparison and the standings, with their place.
+- What's unsaved in the editor is kept on that device, and comes back when the editor is opened again. It holds the break, so it's erased when its instructor saves, cancels or signs out.

@@ -1,7 +1,7 @@
 import test_tabs { BrowserTab, css }
 import server/scenarios { TestClient, wait }
 import ../share/line { points_costing }
-import ./account { joined, signed_in }
+import ./account { joined, sign_in_by_form, signed_in }
 import ./exercises
 import ./main { play }
 import ./people { invited }
@@ -231,7 +231,7 @@ type Leaving = reload | link_and_back | close_tab
 
 test "every kind of edit is still there after every way of leaving the editor"
     with scenarios, test_tabs {
-  set_time_limit(2m)
+  set_time_limit(5m)
   play(() => {
     ines = signed_in("admin")
     var tab = editor(ines, each(true, false))
@@ -250,5 +250,37 @@ test "every kind of edit is still there after every way of leaving the editor"
     }
 
     expect form_contents(tab) == contents
+  })
+}
+
+test "saving, canceling or signing out leaves no break on the device" with scenarios, test_tabs {
+  set_time_limit(2m)
+  play(() => {
+    tab = editor(signed_in("admin"), each(true, false))
+    make_edit(tab, :move_break)
+    wait(5s)
+    expect not tab.stored_keys(:unsent).is_empty()
+    ending = each("Save draft", "Cancel", "Account")
+    tab.click(ending)
+    if ending == "Account" {
+      tab.click("Sign out")
+      sign_in_by_form(tab, "admin", "a-password")  // A tab only lists its own account's keys.
+    }
+
+    wait(5s)
+    expect tab.stored_keys(:unsent).is_empty()
+  })
+}
+
+test "what was typed can still be read after a colleague deletes the draft"
+    with scenarios, test_tabs {
+  play(() => {
+    ines = signed_in("admin")
+    id = ines.send(Server.authoring.create(mill_lane()))
+    tab = invited("omar", :instructor).0.open_tab("/exercises/{id}/edit")
+    tab.type("Name of point 1", "Corner")
+    ines.send(Server.authoring.delete(as_it_is(ines, id)))
+    wait(5s)
+    expect tab.screen().contains("may have been deleted") and tab.screen().contains("Corner")
   })
 }

@@ -1,6 +1,7 @@
 // The page. Each screen is a view with an address. To add one, write it in a file of its own and
 // import that file here.
 import calls { CallError }
+import drafts
 import site
 import ./layout { Layout }
 import ./account_screen
@@ -13,8 +14,8 @@ import ./standings_screen
 import ./trainee_review_screen
 import ./welcome { Welcome }
 
-// The page's settings, which an ordinary app leaves as they are.
-const config = site.Config {}
+// An unsaved exercise is kept on the device with its break, and a trainee may sit there next.
+const config = site.Config { erase_unsent_at_sign_out: true }
 
 // This takes a screen's place if there's no such address, or if a query that the screen awaits is
 // refused.
@@ -26,6 +27,7 @@ view ErrorPage(error: CallError) at else in Layout {
     <main class="flow narrow">
       <h1>{error.message}</h1>
       <a href="/">"Go to the exercises"</a>
+      <drafts.UnsavedDrafts/>
     </main>
   }
 }

@@ -1,4 +1,5 @@
 // Where an instructor lays out a new exercise, or changes a draft.
+import drafts
 import editing { Draft }
 import router
 import ../../src/account
@@ -22,6 +23,7 @@ view NewExercise() at "/new" in Shell {
           router.push("/exercises/{id}")
         }
       >
+        <drafts.Autosave name="new exercise"/>
         <DesignFields design={edit @draft}/>
         <Buttons on.cancel={router.push("/")}/>
       </form>
@@ -49,6 +51,7 @@ view EditExercise(id: Text) at "/exercises/{id}/edit" in Shell {
         router.push("/exercises/{id}")
       }
     >
+      <drafts.Autosave name="exercise"/>
       <DesignFields design={edit @draft}/>
       <Buttons on.cancel={router.push("/exercises/{id}")}/>
     </form>
@@ -58,6 +61,6 @@ view EditExercise(id: Text) at "/exercises/{id}/edit" in Shell {
 view Buttons(on.cancel) {
   <footer>
     <button class="primary">"Save draft"</button>
-    <button type="button" on.click={on.cancel()}>"Cancel"</button>
+    <button type="button" on.click={form.reset(); on.cancel()}>"Cancel"</button>
   </footer>
 }
