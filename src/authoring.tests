@@ -284,3 +284,49 @@ test "what was typed can still be read after a colleague deletes the draft"
     expect tab.screen().contains("may have been deleted") and tab.screen().contains("Corner")
   })
 }
+
+// ## Two instructors in the editor at once
+
+fn two_editors() -> (BrowserTab, BrowserTab) {
+  mine = editor(signed_in("admin"), false)
+  theirs = invited("omar", :instructor).0.open_tab(mine.address())
+  (mine, theirs)
+}
+
+// Saves, and waits for that to reach the other editor, where it joins what's been changed there.
+fn save_and_share(tab: BrowserTab) {
+  tab.click("Save draft")
+  expect tab.is_visible("Open to trainees")
+  wait(5s)
+}
+
+fn add_points(tab: BrowserTab, count: Int) {
+  for _ in 0..count {
+    tab.click("Add a point")
+    number = tab.count(css(".point"))
+    tab.type("Name of point {number}", "P{number}")
+    tab.type("Minutes at point {number}", "5")
+  }
+}
+
+test "a line that two instructors have made too long is still drawn" with scenarios, test_tabs {
+  set_time_limit(2m)
+  play(() => {
+    (mine, theirs) = two_editors()
+    for tab in [mine, theirs] { add_points(tab, 11) }
+    save_and_share(theirs)
+    expect mine.is_visible("27 of 20 points") and mine.texts(css(".tag"))[25..] == ["Z", "AA", "AB"]
+  })
+}
+
+test "the editor asks for the break again if a colleague removes its stretch"
+    with scenarios, test_tabs {
+  play(() => {
+    (mine, theirs) = two_editors()
+    mine.click("Stretch F")
+    theirs.click("Remove point 5")
+    save_and_share(theirs)
+    expect mine.texts(css("hgroup [role=status]"))
+      == ["Choose a stretch's letter to hide the break there."]
+  })
+}
