@@ -330,3 +330,31 @@ test "the editor asks for the break again if a colleague removes its stretch"
       == ["Choose a stretch's letter to hide the break there."]
   })
 }
+
+type Reshaping = longest | shortest | break_at_house
+
+fn reshape(tab: BrowserTab, reshaping: Reshaping) {
+  match reshaping {
+    :longest => add_points(tab, 15)
+    :shortest => for _ in 0..4 { tab.click("Remove point 1") }
+    :break_at_house => tab.click("Stretch F")
+  }
+}
+
+test "however two instructors reshape a line, the editor says just what it draws"
+    with scenarios, test_tabs {
+  set_time_limit(5m)
+  play(() => {
+    (mine, theirs) = two_editors()
+    reshape(mine, Reshaping.all[each(0..Reshaping.all.size)])
+    reshape(theirs, Reshaping.all[each(0..Reshaping.all.size)])
+    save_and_share(theirs)
+
+    expect Set.of(mine.texts(css(".tag"))).size == mine.count(css(".point")) + 1
+    said = mine.texts(css("hgroup [role=status]"))[0]
+    match mine.texts(css(".broken .tag")).first() {
+      some(drawn) => expect said.starts_with("It's hidden in stretch {drawn},")
+      none => expect said.starts_with("Choose a stretch's letter")
+    }
+  })
+}
