@@ -139,7 +139,8 @@ view PointFields(edit point: Draft<Point>, number: Int, on.remove) {
 }
 
 view BreakField(points: [Point], edit broken: Draft<Size>) {
-  live chosen = @broken.value()
+  // A colleague's save can shorten the line, and leave the break beyond its end.
+  live chosen = if @broken.value() is some(it) and it <= points.size { some(it) } else { none }
 
   <div class="row">
     <hgroup>

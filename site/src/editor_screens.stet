@@ -61,6 +61,14 @@ view EditExercise(id: Text) at "/exercises/{id}/edit" in Shell {
 view Buttons(on.cancel) {
   <footer>
     <button class="primary">"Save draft"</button>
-    <button type="button" on.click={form.reset(); on.cancel()}>"Cancel"</button>
+    <button
+      type="button"
+      on.click={
+        form.reset()
+        on.cancel()
+      }
+    >
+      "Cancel"
+    </button>
   </footer>
 }

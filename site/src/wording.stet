@@ -3,8 +3,12 @@ import ../../share/line { Point }
 
 const alphabet = "ABCDEFGHIJKLMNOPQRSTUVWXYZ"
 
-// Stretches are lettered from the exchange.
-pub fn letter(stretch: Int) -> Text { alphabet[stretch..stretch + 1] }
+// Stretches are lettered from the exchange. AA follows Z, since a line in the editor can be too
+// long once a colleague's points have joined it.
+pub fn letter(stretch: Int) -> Text {
+  if stretch < alphabet.size { return alphabet[stretch..stretch + 1] }
+  letter(stretch / alphabet.size - 1) + letter(stretch % alphabet.size)
+}
 
 // Names a run of stretches, as in "C to F".
 pub fn letters(first: Int, last: Int) -> Text {
