@@ -25,12 +25,14 @@ For a trainee's two actions (src/fieldwork.stet):
 
 For the replies behind the screens. Each is held to src/record.stet, which says what the saved rows earn, apart from the code:
 - A trainee's list has every opened exercise and no draft, and they can open just those.
+- While they work, they're sent that exercise's own points and costs, and their own readings. They get their review exactly when they've diagnosed or it has closed.
 - The outcome in a review, the list or the comparison comes from that trainee's own saved work. It's full credit exactly when they named the break and their tests leave no other stretch.
 - Their minutes there are the sum of their tested points' costs. A test counts as nothing new exactly when an earlier one had settled its result.
 - A review has each test once, in order, with exactly the stretches that were possible before it and after it.
 - The comparison has everyone who started, once, by outcome and then by minutes. Full credit gets a place, and nothing else does. A quicker one gets a better place, and equal minutes share one.
 - The standings have everyone who started, once, in order, with their sums over all of the exercises. Time spent and par count only full credit.
-- The review, the comparison and the standings use the par that src/par.stet gives for that line and break. That this par is right is only tested.
+- The review, the comparison and the standings use the par that src/par.stet gives for that line and break, and the review has its tests. That this par is right is only tested.
+- The comparison, the standings and an instructor's look at a review have each trainee's work under that trainee's own name.
 
 For what's hidden from a trainee (src/secrecy.stet):
 - The replies to the list, an exercise's screen, a test and a diagnosis, including their refusals, don't depend on a draft or on another trainee's work. Nor do they depend on a break, until the trainee diagnoses or its exercise closes.

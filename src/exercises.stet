@@ -73,6 +73,13 @@ fn progress(db: State, user: User, id: Str, saved: Exercise) -> Progress {
 // All that a trainee knows while they're looking for the break.
 pub data Job { id: Text, title: Text, report: Text, points: List<Point>, readings: List<Reading> }
 
+// Whether this has the line and the costs that the trainee will be charged by, and their own tests.
+spec fn Job.is_of(self, db: State, id: Text, trainee_id: Text) -> Bool {
+  @id == id
+    and db.exercises.row(id)?.points == @points
+    and @readings == record.work(db, id, trainee_id).readings
+}
+
 // An exercise has one address for everyone, so that an instructor can pass it on.
 pub type Showing = teaching(Authored, Results) | working(Job) | reviewing(Review)
 
@@ -81,9 +88,16 @@ export query show(user: User, db: State, id: Text) -> Showing {
   claim if succeeds {
     match result {
       :teaching(_, found) => found.are_of(db, id)
-      :working(job) => job.readings == record.work(db, id, user.id).readings
+      :working(job) => job.is_of(db, id, user.id)
       :reviewing(review) => review.is_of(db, id, user.id)
     }
+  }
+
+  // A trainee gets their review once they've diagnosed or the exercise has closed, and no sooner.
+  // The saved rules give every exercise a break.
+  claim if succeeds and user.role == Role.trainee.rank() and record.broken(db, id) is not none {
+    (result is :reviewing(_))
+      == (record.work(db, id, user.id).named is not none or db.exercises.row(id)?.stage == :closed)
   }
 
   if authoring.find(db, user, id) is some(authored) {

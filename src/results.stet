@@ -131,6 +131,7 @@ pub data TraineeReview { name: Text, review: Review }
 
 export query review(staff: Staff, db: State, id: Text, trainee_id: Text) -> TraineeReview {
   claim if succeeds { result.review.is_of(db, id, trainee_id) }
+  claim if succeeds { result.name == (db.names.row(trainee_id) else "") }
 
   user = User.of_staff(staff)
   attempt = access.attempt(db, user, id, trainee_id)

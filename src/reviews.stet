@@ -31,6 +31,8 @@ pub spec fn Review.is_of(self, db: State, id: Text, trainee_id: Text) -> Bool {
     and @outcome == record.outcome(db, id, trainee_id)
     and @left.are_left_by(@points.size, work.readings)
     and @steps == steps.replay(@points, work.readings)
+    and record.broken(db, id) is some(actual)
+    and @par_steps == par.route(@points, actual)
     and @par_minutes == record.par_minutes(db, id)
     and @totals.are_of(@points, work.readings)
 }

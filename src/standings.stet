@@ -32,12 +32,20 @@ spec fn Standing.is_of(self, db: State, exercises: [(Text, Exercise)]) -> Bool {
     and (@over_par is none) == (@full_credits == 0)
 }
 
+spec fn Standing.is_named_by(self, db: State) -> Bool {
+  @name == (db.names.row(@trainee_id) else "")
+}
+
 // Those with the most full credits come first, and then the quickest against par.
 export query list(staff: Staff, db: State) -> List<Standing> {
   claim if succeeds {
     every standing in result {
       standing.is_of(db, access.exercises(db, User.of_staff(staff)))
     }
+  }
+
+  claim if succeeds {
+    every standing in result { standing.is_named_by(db) }
   }
 
   // Everyone who has started an exercise is there once, and nobody else is.
@@ -63,6 +71,7 @@ export query list(staff: Staff, db: State) -> List<Standing> {
   var standings = Map<Text, Standing>()
   for done, (id, _) in exercises {
     invariant every who, standing in standings { standing.trainee_id == who }
+    invariant are_named_by(standings, db)
     invariant every who: Text { standing_of(standings, who).is_of(db, exercises[..done]) }
     invariant every who: Text {
       standings.has(who) == exercises[..done].any(it => record.has_started(db, it.0, who))
@@ -81,6 +90,8 @@ export query list(staff: Staff, db: State) -> List<Standing> {
 }
 
 fn add_exercise(edit standings: Map<Text, Standing>, db: State, user: User, id: Str) {
+  proved require are_named_by(standings, db)
+  claim if succeeds { are_named_by(standings, db) }
   claim if succeeds {
     every who: Text {
       standing_of(standings, who).adds(share(db, id, who), standing_of(old standings, who))
@@ -95,6 +106,7 @@ fn add_exercise(edit standings: Map<Text, Standing>, db: State, user: User, id: 
 
   found = results.of_exercise(db, user, id)
   for done, score in found.scores {
+    invariant are_named_by(standings, db)
     invariant every who: Text {
       if found.scores[..done].count(it => it.trainee_id == who) == 0 {
         standings.get(who) == (old standings).get(who)
@@ -122,6 +134,10 @@ fn Standing.add(edit self, score: Score, par_minutes: Int) {
 
 spec fn standing_of(standings: Map<Text, Standing>, trainee_id: Text) -> Standing {
   standings.get(trainee_id) else Standing { trainee_id, name: "" }
+}
+
+spec fn are_named_by(standings: Map<Text, Standing>, db: State) -> Bool {
+  every _, standing in standings { standing.is_named_by(db) }
 }
 
 spec fn Standing.adds(self, more: Share, was: Standing) -> Bool {
