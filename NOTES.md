@@ -2,9 +2,12 @@
 
 ## Open questions
 - **What does a right answer earn if the tests didn't settle it?** The brief only rules out full credit. Here it's marked as a lucky guess, which ranks below every full credit and above a wrong answer.
-- **May anyone create an account?** Today they may, and start as a trainee. So someone could scout a line from a second account, which the instructor would see in the results. For a graded course, turn that off in share/joining.stet, and invite each trainee.
+- **May anyone create an account?** Today they may, and start as a trainee. So someone can scout a line from a second account, and take first place from their own. The instructor sees that account in the results, but under any name that it chose. For a graded course, turn that off in share/joining.stet, and invite each trainee.
+- **Should the break stay hidden until the exercise closes?** Today any diagnosis shows it, even a wrong one with no tests, while others are still working. Whoever is told it gets full credit from the two points beside it. Holding reviews until the close would end that free look, and delay everyone's feedback.
 - **Can the two ends be tested?** Not here. The exchange is known to have a tone, and the house is known to have none, since that's the fault that was reported.
-- **What if an instructor becomes a trainee?** They may have seen the open exercises' breaks, and can still work on them. A trainee who becomes an instructor keeps their past results.
+- **What if an instructor becomes a trainee?** They may have seen the open exercises' breaks, and can still work on them, for full credit and first place. The alternative is to save who has been an instructor, and keep them off the exercises that were there then. A trainee who becomes an instructor keeps their past results.
+- **How are two trainees with one name told apart?** Today they aren't: the comparison, the standings and the reviews show only a name, which can't be changed once they've joined. They could show instructors the email address too.
+- **Should the break follow its points when two instructors edit one draft?** Today it's kept as a letter. So if each removes a point before it, it ends up one stretch nearer the house. The second save is stopped once, with the new place shown. The alternative is to refuse such a merge.
 - **Is there more than one class?** Here there's one. Every instructor shares its exercises and sees all of its trainees.
 
 ## Rules that always hold
@@ -37,8 +40,8 @@ A trainee's work:
 - While they work, a trainee sees their readings, but not which stretches are left. Working that out is the exercise.
 - A test told them nothing new if their earlier tests had already settled its result. Its minutes still count.
 - Par is what the best plan spends on this break. That plan has the fewest minutes on average over all the stretches, so luck can beat par. Where two tests are equally good, it takes the one that splits the line more evenly.
-- The points on a line need different names.
-- An exercise can be deleted only until a trainee has tested or diagnosed on it. Each trainee gets one attempt, so to run it again, make a copy.
+- The points on a line need different names. Case and spaces at either end make no difference, but a doubled space or an invisible character does.
+- An exercise can be deleted only until a trainee has tested or diagnosed on it. Each trainee gets one attempt, so to run it again, make a copy. A copy has the same break until it's moved.
 - In the comparison, only full credit gets a place, or counts toward the quickest and the average time. Equal minutes share a place.
 - Standings go by the number of full credits, and then by the minutes against par on those exercises.
 - Someone who is promoted, demoted or disabled stays in the comparison and the standings, with their place.

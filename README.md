@@ -38,9 +38,9 @@ For what's hidden from a trainee (src/secrecy.stet):
 - The replies to the list, an exercise's screen, a test and a diagnosis, including their refusals, don't depend on a draft or on another trainee's work. Nor do they depend on a break, until the trainee diagnoses or its exercise closes.
 - After an accepted test, those replies tell only which side of that point the break is on. After an accepted diagnosis, they uncover only that exercise's break. After a refusal, they tell nothing more.
 
-The compiler also checks that only the functions listed in src/main.stet look inside a break or an attempt.
+The compiler also checks that only the functions listed in src/main.stet read a saved break or attempt. Any code can still count those rows, or compare one with a guess, and a break has at most 21 places to be. Only the tests would catch a new call that did so.
 
-These proofs trust Stet's store and its sign-in, and end where an export returns. They say nothing about the page, a call that panics, or timing. The secrecy proofs cover just those four calls, so a new one needs its own.
+These proofs trust Stet's store and its sign-in, take the caller's role as given, and end where an export returns. They say nothing about the page, a call that panics, or timing. The secrecy proofs cover just those four calls, so a new one needs its own. They wouldn't notice an instructor's call that copied the break into something that trainees see.
 
 ## What's checked as it runs
 - That only an instructor sets someone else's name. This isn't proved, and is checked at each change, as the proved rules on saved data also are.
@@ -51,9 +51,9 @@ These proofs trust Stet's store and its sign-in, and end where an export returns
 - That the running server gives away no break, draft or other trainee's test through any call, by playing a scene twice with different secrets. That leaves out choosing a password, which those tests can't make up.
 - That the server agrees with a plain model, and doesn't panic, over made-up lessons (src/record.tests). That includes the counts of who has started, who has diagnosed and who tested each point.
 - That an instructor's proper call is accepted and saves what was asked, and that a refusal says why.
-- That saved work lasts through a change of role, and that a demoted instructor loses sight of what's hidden. Everything else about accounts is only tested too.
+- That saved work lasts through a change of role, and that a demoted instructor loses sight of what's hidden. That holds for a call that's on its way, too. Everything else about accounts is only tested too.
 - That par comes from the best plan, against every possible plan for lines of up to seven points.
-- Everything on the page, including the quickest and average times and a trainee's running total, which it works out itself.
+- Everything on the page, including the quickest and average times and a trainee's running total, which it works out itself. That also covers keeping an unsaved line, and drawing one that two instructors have changed.
 - Calls made at once, screens that are out of date, lost replies, crashes and restarts.
 
 ## Ready-made parts
