@@ -79,6 +79,20 @@ test "a line needs its break on it, and points that can be told apart" {
   expect check_design(twins) fails e and e.message.contains("twice")
 }
 
+// Returns a line whose points have these names, and whose break is in stretch B.
+fn line_named(names: [Text]) -> Design {
+  var points = points_costing(List.filled(names.size, 5))
+  for i, name in names { points[i].name = name }
+  Design { ..mill_lane(broken: 1), points }
+}
+
+test "two points can't differ by just their spacing, or by something invisible" {
+  twin: Text = each("Pole  7", "Pole\t7", "Pole\u{a0}7", "Pole\u{200b} 7", "\u{200b}Pole 7")
+  expect check_design(line_named(["Pole 7", twin])) fails e
+    and e.message.contains("a different name")
+  check_design(line_named(["Pole 7", "Pole7", "Pole 17", "P0le 7", "Pôle 7", "Pole \u{ff17}"]))
+}
+
 test "a trainee can't read a design, or make any change to an exercise" with scenarios {
   play(() => {
     (ines, ann) = (signed_in("admin"), joined("ann"))
