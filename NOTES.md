@@ -43,7 +43,8 @@ A trainee's work:
 - A right answer that the tests didn't settle is a lucky guess. It gets no place, and ranks below every full credit and above a wrong answer.
 - A test told them nothing new if their earlier tests had already settled its result. Its minutes still count.
 - Par is what the best plan spends on this break. That plan has the fewest minutes on average over all the stretches, so luck can beat par. Where two tests are equally good, it takes the one that splits the line more evenly.
-- The points on a line need different names. Case and spaces at either end make no difference, but a doubled space or an invisible character does.
+- The points on a line need different names. Case, spaces at either end, zero-width characters and soft hyphens make no difference, and any run of white space counts as one space.
+- A line that was saved with names that now count as the same can still be opened, worked and reviewed. An edit or a copy of it is saved only once they've been renamed.
 - An exercise can be deleted only until a trainee has tested or diagnosed on it. Each trainee gets one attempt, so to run it again, make a copy. A copy has the same break until it's moved.
 - If a draft has the same point names, in the same order, and the same break as an open or closed exercise, "Open this exercise?" warns of that, and names one such exercise. Names are compared as they are within a line. Titles, reports, kinds and costs make no difference, and the instructor may still open it.
 - When two instructors' edits meet, the break keeps its letter. So if each removes a point before it, it ends up one stretch nearer the house. The second save is stopped once, with the new place shown.

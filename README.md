@@ -11,6 +11,9 @@ Open the address that it prints, sign in as that admin, and press New exercise. 
 
 NOTES.md has the rules and the open questions. In the code, start at src/search.stet, src/state.stet and src/access.stet. The page is in site/. After a change, run `stet prove --thorough` and `stet test --thorough --scripts`, and `stet accept` if a saved type has changed.
 
+## Running a graded course
+- The points on a line need different names. Case, zero-width characters and soft hyphens are ignored, and any run of white space counts as one space. Other look-alikes, such as O and 0, count as different, so avoid those yourself.
+
 ## What's proved
 For every change that the server can save (src/state.stet and src/rules.stet):
 - Only an instructor changes an exercise. It has one break, and never goes back a stage. Once it's opened, its line, costs and break stay as they are.

@@ -93,7 +93,14 @@ fn check_design(design: Design) {
     fail calls.invalid("The same point is on the line twice.")
   }
 
-  if Set.of(points.map(point => unicode.name_key(point.name))).size < points.size {
+  if Set.of(points.map(point => as_read(point.name))).size < points.size {
     fail calls.invalid("Give each point a different name, so that trainees can tell them apart.")
   }
+}
+
+// Returns what's compared of a point's name. Invisible characters go first, since one could be in
+// the middle of a run of spaces, or between a letter and its accent.
+fn as_read(name: Str) -> Text {
+  visible = unicode.split_where(name, unicode.is_default_ignorable).join("")
+  unicode.name_key(unicode.words(visible).join(" "))
 }

@@ -3,7 +3,8 @@ import server/scenarios { TestClient, wait }
 import ../share/line { points_costing }
 import ./account { joined, sign_in_by_form, signed_in }
 import ./exercises
-import ./main { play }
+import ./fieldwork { work }
+import ./main { play, play_on }
 import ./people { invited }
 
 // Every set of these points adds up to different minutes. Unless you say otherwise, the break is in
@@ -235,6 +236,45 @@ test "a copy is a draft of its own, which can be changed and deleted" with scena
     tab.click("Delete")
     tab.click("Delete it")
     expect tab.address() == "/" and ines.send(Server.exercises.list()).map(it => it.id) == [id]
+  })
+}
+
+// ## Lines that were saved when their names were allowed
+
+// Each has its stage's name as its id.
+fn add_old_lines(edit db: State) {
+  Design { title, report, points, broken } = line_named(["Pole 7", "Pole  7"])
+  for stage in Stage.all {
+    db.exercises.put(stage.name, Exercise { title, report, points, stage })
+    db.breaks.put(stage.name, Private(stage.name, broken))
+  }
+}
+
+test "an old line whose names look alike can be opened, worked and reviewed"
+    with scenarios, test_tabs {
+  play_on(add_old_lines, () => {
+    (ines, ann) = (signed_in("admin"), joined("ann"))
+    ines.send(Server.authoring.open(as_it_is(ines, "draft")))
+    for id in ["draft", "open"] {
+      work(ann, id, [0, 1], named: 1)
+      expect ann.open_tab("/exercises/{id}").is_visible("Full credit")
+      ines.send(Server.authoring.close(id))
+    }
+  })
+}
+
+test "an old line whose names look alike can be copied, by renaming one" with scenarios, test_tabs {
+  play_on(add_old_lines, () => {
+    ines = signed_in("admin")
+    tab = ines.open_tab("/exercises/closed")
+    tab.click("Make a copy")
+    tab.click("Save draft")
+    expect tab.screen().contains("Give each point a different name")
+    tab.type("Name of point 2", "Pole 8")
+    tab.click("Save draft")
+    expect tab.texts(css("h1")) == ["Mill Lane Draft"]
+    expect tab.is_visible("The break is in stretch B, between Pole 7 and Pole 8.")
+    expect ines.send(Server.exercises.list()).size == 4
   })
 }
 

@@ -33,6 +33,30 @@ view NewExercise() at "/new" in Shell {
   </main>
 }
 
+// An older line may have names that a new one can't, so its copy is changed before it's saved.
+view CopyExercise(id: Text) at "/exercises/{id}/copy" in Shell {
+  live original = await Server.authoring.one(id)
+  var draft = Draft<Design>.blank().preset((edit blank) => blank.set(@original.design))
+
+  <title>"Copy exercise"</title>
+  <main class="flow">
+    <h1>"Copy exercise"</h1>
+    <p class="alert warning">"To save this copy, rename any points that look alike."</p>
+    <form
+      edits={edit @draft}
+      key={id}
+      on.submit={
+        copy_id = await Server.authoring.create(form)
+        router.push("/exercises/{copy_id}")
+      }
+    >
+      <drafts.Autosave name="copy"/>
+      <DesignFields design={edit @draft}/>
+      <Buttons on.cancel={router.push("/exercises/{id}")}/>
+    </form>
+  </main>
+}
+
 view EditExercise(id: Text) at "/exercises/{id}/edit" in Shell {
   live authored = await Server.authoring.one(id)
   var draft = Draft.of(@authored.design)

@@ -66,7 +66,11 @@ view Buttons(authored: Authored, has_work: Bool) {
   }
 
   fn make_copy() {
-    id = await Server.authoring.create(authored.design)
+    id = await Server.authoring.create(authored.design) catch error {
+      if error.kind is :invalid { return router.push("/exercises/{authored.id}/copy") }
+      fail error
+    }
+
     router.push("/exercises/{id}/edit")
   }
 
