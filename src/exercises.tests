@@ -1,8 +1,9 @@
-import test_tabs { css, open_tab }
-import server/scenarios { anonymous }
+import test_tabs { BrowserTab, css, open_tab }
+import server/scenarios { anonymous, becomes_true }
+import ../share/line { points_costing }
 import ./account { join_by_form, joined, signed_in }
-import ./authoring { mill_lane, opened }
-import ./fieldwork { work }
+import ./authoring { Design, mill_lane, opened }
+import ./fieldwork { test_on_page, work }
 import ./main { play }
 
 test "a new trainee has no exercises yet, and a visitor can't ask" with scenarios, test_tabs {
@@ -57,5 +58,48 @@ test "the list has a trainee's own progress, and the class's for an instructor"
       "Hidden from trainees",
       "1 started, 1 diagnosed",
     ]
+  })
+}
+
+// ## Where a long line is scrolled to
+
+fn long_line(broken: Size) -> Design {
+  Design { ..mill_lane(broken: broken), points: points_costing(List.filled(20, 5)) }
+}
+
+// Whether this part of the drawing shows without any sideways scrolling.
+fn is_in_sight(tab: BrowserTab, selector: Str) -> Bool {
+  (frame, part) = (tab.bounding_box(css(".diagram")), tab.bounding_box(css(selector)))
+  frame.x <= part.x
+    and part.x + part.width <= frame.x + frame.width
+    and not tab.overflows_horizontally(css("html"))
+}
+
+const exchange = ".stop:first-child"
+
+fn scroll_line(tab: BrowserTab, pixels: F64) { tab.scroll_by(css(".diagram"), pixels, 0.0) }
+
+test "a break near the house is in sight, once it may be known" with scenarios, test_tabs {
+  set_time_limit(2m)
+  play(() => {
+    ines = signed_in("admin")
+    id = opened(ines, long_line(18))
+    tab = joined("ann").open_tab("/exercises/{id}")
+    expect is_in_sight(tab, exchange)
+    for number in [10, 15, 18, 19] { test_on_page(tab, "P{number}, 5 min") }
+    for button in ["Stretch S", "Name this stretch", "That's my diagnosis"] { tab.click(button) }
+    expect tab.is_visible("Full credit") and is_in_sight(tab, ".broken")
+
+    office = ines.open_tab("/exercises/{id}")
+    expect is_in_sight(office, ".broken")
+    for link in ["ann", "All results", "Make a copy"] {
+      office.click(link)
+      expect is_in_sight(office, ".broken")
+    }
+
+    office.visit("/exercises/{id}")
+    scroll_line(office, -2000.0)
+    work(joined("bob"), id, [0])
+    expect becomes_true(15s, () => office.is_visible("bob")) and is_in_sight(office, exchange)
   })
 }
