@@ -1,7 +1,7 @@
 # Notes
 
 ## Open questions
-There are none.
+- **Should the page also scroll down to the break?** Today only the drawing moves, and only sideways. So on a phone, where the line runs downward, and in the editor, where it follows the list of points, the reader may have to scroll down to it. Jumping there would hide the verdict, or the top of the form.
 
 ## Rules that always hold
 Who may see and do what:
@@ -41,6 +41,7 @@ A trainee's work:
 - While they work, a trainee sees their readings, but not which stretches are left. Working that out is the exercise.
 - A review comes as soon as its trainee diagnoses, and shows the break even after a wrong answer with no tests. With joining closed, that look costs their only attempt.
 - A right answer that the tests didn't settle is a lucky guess. It gets no place, and ranks below every full credit and above a wrong answer.
+- A drawing that marks the break opens scrolled sideways to it. If a draft's break moves, the drawing follows, until its reader has scrolled it. After that, only they move it. A working trainee's drawing opens at the exchange.
 - A test told them nothing new if their earlier tests had already settled its result. Its minutes still count.
 - Par is what the best plan spends on this break. That plan has the fewest minutes on average over all the stretches, so luck can beat par. Where two tests are equally good, it takes the one that splits the line more evenly.
 - The points on a line need different names. Case, spaces at either end, zero-width characters and soft hyphens make no difference, and any run of white space counts as one space.

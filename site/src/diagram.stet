@@ -1,4 +1,5 @@
 // The drawing of a line, which runs across a wide screen and down a phone.
+import browser
 import icons { Icon }
 import ../../share/line { Point }
 import ./pictures { Landmark, Picture }
@@ -13,7 +14,22 @@ pub view Diagram(
   tag: view(Int) = view(stretch) { <span class="tag">{letter(stretch)}</span> },
   detail: view(Int, Point) = view(_, point) { <small class="muted">"{point.minutes} min"</small> },
 ) {
-  <div class="diagram" role="group" aria-label="The line" tabindex="0">
+  var frame: HTMLElement? = none
+  var is_scrolled_by_reader = false
+
+  // The break can move after the drawing opens, as when the editor brings back unsaved work.
+  task show_break {
+    run while not @is_scrolled_by_reader
+    restart on broken
+
+    await next_draw()
+    box = @frame else return
+    scroll_to_break(box)
+    placed_at = box.scroll_left
+    box.on_scroll(_ => if box.scroll_left != placed_at { @is_scrolled_by_reader = true })
+  }
+
+  <div class="diagram" role="group" aria-label="The line" tabindex="0" on.mount={@frame = element}>
     <ol>
       <Stop landmark={:exchange} name="Exchange" has_tone={true}>
         <Stretch is_broken={broken == 0}>tag(0)</Stretch>
@@ -27,6 +43,14 @@ pub view Diagram(
       <Stop landmark={:house} name="House" has_tone={false}/>
     </ol>
   </div>
+}
+
+// Centers the break, unless it's in sight. `Window.scroll_into_view` would move the page too.
+fn scroll_to_break(frame: HTMLElement) {
+  stretch = frame.query_selector(".broken") else return
+  (outer, inner) = (frame.get_bounding_client_rect(), stretch.get_bounding_client_rect())
+  if outer.left <= inner.left and inner.right <= outer.right { return }
+  frame.scroll_left += inner.left - outer.left - (outer.width - inner.width) / 2.0
 }
 
 view Stop(landmark: Landmark, name: Str, has_tone: Bool?, children: view()) {
