@@ -1,6 +1,7 @@
 // Who may see and do what. Queries and mutations get their rows from these functions, and don't
 // test the user themselves.
 import calls
+import error
 import server/backend { User }
 import server/private_rows
 import ./record
@@ -9,6 +10,10 @@ import ./search { Reading }
 import ./state { Attempt, Exercise, State }
 
 pub fn is_instructor(user: User) -> Bool { user.role >= Role.instructor.rank() }
+
+pub fn check_may_join(db: State) {
+  if db.joining != :open { fail error.forbidden("You need an invitation to join.") }
+}
 
 fn may_see(user: User, saved: Exercise) -> Bool { saved.stage != :draft or is_instructor(user) }
 

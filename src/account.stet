@@ -1,7 +1,8 @@
 // Joining, signing in, and a user's own account.
 import calls
 import server/backend { Password, Session, User }
-import ../share/joining { anyone_may_join }
+import ../share/joining { Joining }
+import ./access
 import ./account_mail
 import ./roles { Role }
 import ./state { database, State }
@@ -14,6 +15,8 @@ export query my_name(user: User, db: State) -> Text { name_of(db, user.id) }
 
 export query is_instructor(user: User) -> Bool { user.role >= Role.instructor.rank() }
 export query is_admin(user: User) -> Bool { user.role >= Role.admin.rank() }
+
+export query who_may_join(_: User?, db: State) -> Joining by anyone { db.joining }
 
 // The page calls this twice: the first call mails a code, and the second brings it. Without that, a
 // stranger could take someone's address, and be given their records by staff who go by it. The
@@ -28,9 +31,10 @@ export mutation join(
 ) by anyone {
   safe to repeat
 
-  if not anyone_may_join { fail calls.forbidden("You need an invitation to join.") }
+  access.check_may_join(database.state())
   account_mail.check_can_send()
   backend.sign_up_with_code(edit session, email, password, code, database, (draft, user) => {
+    access.check_may_join(draft.state)  // Joining may have closed while the password was hashed.
     draft.state.names.insert(user.id, name)
   })
 }

@@ -7,6 +7,7 @@
 import server/backend { After, Staff, Tx }
 import server/members
 import server/password_reset
+import ../share/joining { Joining }
 import ./account
 import ./account { UserName }
 import ./account_mail
@@ -47,6 +48,14 @@ export query list(staff: Staff) -> List<Person> {
     may_change: member.role < staff.role
       or (member.role == staff.role and staff.role >= Role.admin.rank() and member.id != staff.id),
   })
+}
+
+export mutation set_joining(_: Staff, edit db: State, edit tx: Tx, choice: Joining) {
+  claim succeeds == (tx.role >= Role.admin.rank())
+  claim if succeeds { db.joining == choice }
+
+  roles.check_at_least(tx.role, :admin)
+  db.joining = choice
 }
 
 // Adds a member, and mails them a link. Until they've used it, inviting them again sends a new one.

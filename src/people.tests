@@ -1,6 +1,8 @@
 import test_tabs { open_tab }
-import server/scenarios { TestClient, anonymous, checkpoint }
-import ./account { mailed_code, signed_in }
+import server/scenarios { TestClient, anonymous, checkpoint, kill, start }
+import ./account { joined, mailed_code, signed_in }
+import ./authoring { mill_lane, opened }
+import ./fieldwork { work }
 import ./main { play }
 import ./people
 import ./reset
@@ -56,5 +58,31 @@ test "an admin can disable another, even the first, but not themselves" with sce
     ann.send(Server.people.set_disabled(id_of(ann, "admin"), true))
     expect first.send(Server.people.list()) fails e and e.kind is :signed_out
     expect ann.send(Server.people.set_disabled(ann_id, true)) fails e and e.kind is :forbidden
+  })
+}
+
+test "invitations work while joining is closed, and only an admin can open it" with scenarios {
+  play(() => {
+    (admin, (omar, _), since) = (signed_in("admin"), invited("omar", :instructor), checkpoint())
+    admin.send(Server.people.set_joining(:by_invitation))
+    omar.send(Server.people.invite("di", "di@example.com", :trainee))
+    anonymous().send(Server.reset.set_password(mailed_code("di", since), "a-password"))
+    di = signed_in("di")
+    work(di, opened(omar, mill_lane()), [0])
+
+    opening = Server.people.set_joining(:open)
+    expect [omar, di, anonymous()].map(it => it.post_call(opening).status()) == [403, 403, 401]
+    expect anonymous().send(Server.account.who_may_join()) == :by_invitation
+    admin.send(opening)
+    expect joined("cy").send(Server.account.my_name()) == "cy"
+  })
+}
+
+test "a new ADMIN_EMAIL adds an admin while joining is closed" with scenarios {
+  play(() => {
+    signed_in("admin").send(Server.people.set_joining(:by_invitation))
+    kill()
+    start(["ADMIN_EMAIL=ines@example.com"])
+    expect signed_in("ines").send(Server.account.is_admin())
   })
 }

@@ -1,11 +1,14 @@
 import test_tabs { open_tab }
-import server/scenarios { anonymous, checkpoint }
-import ./account { joined, mailed_code, sign_in_by_form }
+import server/scenarios { anonymous, checkpoint, wait }
+import ./account { joined, mailed_code, sign_in_by_form, signed_in }
 import ./main { play }
+import ./people
 
 test "a mailed link replaces a forgotten password, and works once" with scenarios, test_tabs {
   play(() => {
     (old_session, tab, since) = (joined("ann"), open_tab("/"), checkpoint())
+    signed_in("admin").send(Server.people.set_joining(each(:open, :by_invitation)))
+    wait(2s)
     tab.click("Forgot your password?")
     tab.type("Email", "ann@example.com")
     tab.click("Send a link")

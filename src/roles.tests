@@ -147,6 +147,7 @@ fn writes(client: TestClient, id: Str, trainee_id: Str) -> List<(Call, List<Role
     (client.new_call(Server.authoring.close(id)), [:instructor, :admin]),
     (client.new_call(Server.people.set_disabled(trainee_id, true)), [:instructor, :admin]),
     (client.new_call(Server.people.set_role(trainee_id, :instructor)), [:admin]),
+    (client.new_call(Server.people.set_joining(:by_invitation)), [:admin]),
   ]
 }
 

@@ -5,6 +5,7 @@ import server/private_rows { Private }
 import server/saved_state
 import server/store
 import ../share/exercise { Report, Stage, Title }
+import ../share/joining { Joining }
 import ../share/line { Points }
 import ./roles { Role }
 import ./rules
@@ -29,6 +30,8 @@ pub type State {
 
   // By exercise and trainee. The trainee owns it.
   pub attempts: store.Table<(Text, Text), Private<Attempt>> = store.Table(),
+
+  pub joining: Joining = :open,
 }
 
 pub State is store.Tables
@@ -55,11 +58,25 @@ pub State is saved_state.Stored {
   // shows that no mutation can break its rule, including one that's added later.
   fn rules(before: State, after: State, edit tx: saved_state.Tx) {
     // A new table won't compile until it's listed here. rules.stet covers those with a `_`.
-    State { names, exercises: _, breaks: _, attempts: _ } = after
+    State { names, exercises: _, breaks: _, attempts: _, joining } = after
     is_instructor = tx.role >= Role.instructor.rank()
 
     only_own_name = names.all_changes(before.names, (member_id, _, _) => member_id == tx.user_id)
     tx.guard_rule("only an instructor can set someone else's name", only_own_name or is_instructor)
+
+    kept_choice = tx.keeps_rule(
+      "only an admin chooses who may join",
+      joining == before.joining or tx.role >= Role.admin.rank(),
+    )
+    proved require kept_choice
+
+    // Each account gets its name in the change that adds it.
+    nobody_is_added = names.all_changes(before.names, (_, was, _) => was is not none)
+    kept_invitations = tx.keeps_rule(
+      "while joining is by invitation, only an instructor adds someone",
+      before.joining == :open or is_instructor or nobody_is_added,
+    )
+    proved require kept_invitations
 
     kept_authors = tx.keeps_rule(
       "only an instructor changes an exercise",

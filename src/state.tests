@@ -41,11 +41,16 @@ fn put_work(
   }))
 }
 
-// Ines is the only instructor.
-fn is_allowed(user_id: Str, make_edit: fn(edit State)) -> Bool {
-  role: Role = if user_id == "ines" { :instructor } else { :trainee }
-  before = sample_state()
-  var after = copy before, tx = saved_state.fake_tx(user_id, Moment.epoch(), role.rank())
+table role_of(user_id: Str) -> Role {
+  "admin" => :admin
+  "ines"  => :instructor
+  else    => :trainee
+}
+
+fn is_allowed(user_id: Str, make_edit: fn(edit State), joining: Joining = :open) -> Bool {
+  before = State { ..sample_state(), joining }
+  var after = copy before
+  var tx = saved_state.fake_tx(user_id, Moment.epoch(), role_of(user_id).rank())
   make_edit(edit after)
   saved_state.run_rules(before, after, edit tx)
   tx.broken_rule is none
@@ -54,6 +59,18 @@ fn is_allowed(user_id: Str, make_edit: fn(edit State)) -> Bool {
 test "only an instructor can set someone else's name" {
   expect is_allowed(each("ann", "ines"), db => db.names.put("ann", "Ann"))
   expect not is_allowed("bo", db => db.names.put("ann", "Ann"))
+}
+
+test "only an admin chooses who may join" {
+  who = each("admin", "ines", "ann", "")
+  for (was, now) in [(Joining.open, Joining.by_invitation), (Joining.by_invitation, Joining.open)] {
+    expect is_allowed(who, db => { db.joining = now }, joining: was) == (who == "admin")
+  }
+}
+
+test "while joining is by invitation, only an instructor adds someone" {
+  who = each("admin", "ines", "cy")
+  expect is_allowed(who, db => db.names.put("cy", "Cy"), joining: :by_invitation) == (who != "cy")
 }
 
 test "only an instructor changes an exercise" {

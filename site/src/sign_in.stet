@@ -1,11 +1,11 @@
 // Signing in and joining. Either one loads the page afresh, at the same address.
 import calls
-import ../../share/joining { anyone_may_join }
 import ../../src/account
 import ./layout { Field }
 
 pub view SignInForm() {
   var is_joining = false
+  live joining = Server.account.who_may_join()
 
   <div class="card stack sign-in">
     <h2>"Welcome"</h2>
@@ -26,7 +26,10 @@ pub view SignInForm() {
         <a href="/forgot-password" rel="external">"Forgot your password?"</a>
       </form>
     }
-    if anyone_may_join {
+    if @joining == :by_invitation {
+      <p class="muted">"Joining is by invitation only. Ask your instructor to invite you."</p>
+    }
+    if @joining == :open or @is_joining {
       <button on.click={@is_joining = not @is_joining}>
         if @is_joining { "Back" } else { "Create an account" }
       </button>

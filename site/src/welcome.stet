@@ -4,6 +4,8 @@ import ./sign_in { SignInForm }
 import ./templates { Template }
 
 pub view Welcome() {
+  task live { await Server.follow_changes() }
+
   <main>
     <div class="stack">
       <div class="picture"><Skyline points={Template.town_street.points()}/></div>
