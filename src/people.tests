@@ -1,5 +1,5 @@
 import test_tabs { open_tab }
-import server/scenarios { TestClient, anonymous, checkpoint, kill, start }
+import server/scenarios { TestClient, anonymous, checkpoint, kill, start, wait }
 import ./account { joined, mailed_code, signed_in }
 import ./authoring { mill_lane, opened }
 import ./fieldwork { work }
@@ -84,5 +84,32 @@ test "a new ADMIN_EMAIL adds an admin while joining is closed" with scenarios {
     kill()
     start(["ADMIN_EMAIL=ines@example.com"])
     expect signed_in("ines").send(Server.account.is_admin())
+  })
+}
+
+test "an admin chooses who may join on People, where instructors see it" with scenarios, test_tabs {
+  play(() => {
+    office = signed_in("admin").open_tab("/people")
+    tab = invited("omar", :instructor).0.open_tab("/people")
+    expect office.is_checked("Anyone may join") and tab.is_checked("Anyone may join")
+    for (label, choice) in [
+      ("By invitation only", Joining.by_invitation),
+      ("Anyone may join", Joining.open),
+    ] {
+      office.click(label)
+      wait(2s)
+      expect anonymous().send(Server.account.who_may_join()) == choice
+      expect office.is_checked(label) and tab.is_checked(label) and tab.is_disabled(label)
+    }
+  })
+}
+
+test "People doesn't go on showing a choice that couldn't be saved" with scenarios, test_tabs {
+  play(() => {
+    office = signed_in("admin").open_tab("/people")
+    office.set_network(:offline)
+    office.click("By invitation only")
+    wait(1m)
+    expect office.is_checked("Anyone may join") and not office.is_checked("By invitation only")
   })
 }

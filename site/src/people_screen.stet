@@ -1,6 +1,7 @@
 // The instructors' list of accounts. For anyone else the query is refused, and they get the error
 // page.
 import avatar { Avatar }
+import ../../share/joining { Joining }
 import ../../src/account
 import ../../src/people { Person }
 import ../../src/roles { Role }
@@ -9,10 +10,12 @@ import ./layout { Field, Shell }
 view PeopleScreen() at "/people" in Shell {
   live everyone = await Server.people.list()
   live is_admin = await Server.account.is_admin()
+  live who_may_join = await Server.account.who_may_join()
 
   <title>"People"</title>
   <main class="flow">
     <h1>"People"</h1>
+    <JoiningChoice saved={@who_may_join} is_admin={@is_admin}/>
     <div class="columns">
       <section class="wide">
         <h2>"Accounts"</h2>
@@ -26,6 +29,29 @@ view PeopleScreen() at "/people" in Shell {
       </section>
     </div>
   </main>
+}
+
+view JoiningChoice(saved: Joining, is_admin: Bool) {
+  live shown = Server.people.set_joining.pending.last()?.args.choice else saved
+
+  <fieldset>
+    <legend>"Who may join"</legend>
+    for choice in Joining.all key choice {
+      <label>
+        <input
+          type="radio"
+          name="joining"
+          checked={choice == @shown}
+          disabled={not is_admin}
+          on.change={Server.people.set_joining(choice)}
+        />
+        {choice.label}
+      </label>
+    }
+    if not is_admin {
+      <small class="muted">"Only an admin can change this."</small>
+    }
+  </fieldset>
 }
 
 view InviteForm(is_admin: Bool) {
