@@ -1,12 +1,13 @@
 import calls { Edit }
 import server/access_test { Customer }
-import server/scenarios { TestClient, anonymous }
+import server/scenarios { Reply, TestClient, anonymous, as_user, checkpoint }
 import server/two_worlds { Worlds }
-import ./account { joined, signed_in }
+import ./account { joined, mailed_code, signed_in }
 import ./authoring { as_it_is, mill_lane, opened }
 import ./fieldwork { work }
 import ./main { play }
 import ./people { invited }
+import ./reset
 
 // This fails if a user can see or change what's another's, or use what's only for staff. It finds
 // each export by itself. All trainees share the opened exercises.
@@ -34,6 +35,36 @@ test "only staff can tell what a member's email address is" with scenarios {
     )
     _ = opened(admin, mill_lane())  // so that there's an id to try the exercises' calls with
   })
+}
+
+// Ann has results here, beside a classmate who is working and one who has their review. Signing in
+// with her address and her password is meant to work, so the test above covers that call.
+test "no call tells a trainee the address of a classmate who has worked" with scenarios {
+  set_time_limit(5m)
+  two_worlds.run(
+    play,
+    worlds => {
+      (admin, bo, cy) = (signed_in("admin"), joined("bo"), joined("cy"))
+      id = opened(admin, mill_lane())
+      work(bo, id, [2])
+      work(cy, id, [1], named: 3)
+      _ = worlds.secretly_either(
+        owner: admin,
+        outsiders: [bo, cy],
+        () => diagnosis_by_ann(admin, id, "ann"),
+        () => diagnosis_by_ann(admin, id, "amy"),
+      )
+    },
+    except: ["POST /_calls/account/sign_in"],
+  )
+}
+
+fn diagnosis_by_ann(admin: TestClient, id: Str, mailbox: Str) -> Reply {
+  since = checkpoint()
+  admin.send(Server.people.invite("Ann", "{mailbox}@example.com", :trainee))
+  anonymous().send(Server.reset.set_password(mailed_code(mailbox, since), "a-password"))
+  signing_in = anonymous().post_call(Server.account.sign_in("{mailbox}@example.com", "a-password"))
+  as_user("ann").with_login(signing_in).post_call(Server.fieldwork.diagnose(id, 3))
 }
 
 test "no call tells a trainee whether another has tested" with scenarios {

@@ -21,9 +21,9 @@ test "standings add up each trainee's exercises, and are only for instructors"
     work(cy, first, [0])
 
     expect table_rows(ines.open_tab("/standings")) == [
-      "bo | 2 | 2 | 16 min | 66 min | 6 min over",
-      "ann | 2 | 1 | 4 min | 34 min | 8 min under",
-      "cy | 1 | 0 | 0 min",
+      "bo bo@example.com | 2 | 2 | 16 min | 66 min | 6 min over",
+      "ann ann@example.com | 2 | 1 | 4 min | 34 min | 8 min under",
+      "cy cy@example.com | 1 | 0 | 0 min",
     ]
     expect ann.send(Server.standings.list()) fails e and e.kind is :forbidden
   })

@@ -21,7 +21,7 @@ pub data Exercise { title: Title, report: Report, points: Points, stage: Stage =
 pub data Attempt { readings: List<Reading> = [], named: Size? = none }
 
 pub type State {
-  // By user id. Show these to others, and not email addresses.
+  // By user id. Email addresses are kept with the accounts, where a query on this can't see them.
   pub names: store.Table<Text, UserName> = store.Table(),
   pub exercises: store.Table<Text, Exercise> = store.Table(),  // by id
 

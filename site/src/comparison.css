@@ -5,7 +5,7 @@
 .bar {
   position: relative;
   display: flex;
-  width: clamp(8rem, 30vw, 24rem);
+  width: clamp(4rem, 100vw - 55rem, 22rem);
   height: 0.9rem;
   pointer-events: none;
 }

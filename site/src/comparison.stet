@@ -1,9 +1,13 @@
 // The minutes that each trainee spent on an exercise, side by side.
 import extra/data_table { column }
+import ../../src/people
 import ../../src/results { Results, Score }
+import ./addresses { Address, emails_by_id }
 import ./parts { OutcomeBadge, Stat }
 
 pub view Comparison(id: Str, results: Results) {
+  live everyone = Server.people.list()
+  live emails = emails_by_id(@everyone else [])
   live columns = [
     column("name", "Trainee"),
     column("place", "Place"),
@@ -33,9 +37,10 @@ pub view Comparison(id: Str, results: Results) {
     >
       view cell(score, field) {
         match field {
-          "name" => <a class="row-link" href="/exercises/{id}/trainees/{score.trainee_id}">
-            {score.name}
-          </a>
+          "name" => {
+            <a class="row-link" href="/exercises/{id}/trainees/{score.trainee_id}">{score.name}</a>
+            <Address email={@emails.get(score.trainee_id) else ""}/>
+          }
           "outcome" => <OutcomeBadge outcome={score.outcome}/>
           "wasted_minutes" => "{score.wasted_minutes} min"
           "minutes" => <b>"{score.minutes} min"</b>

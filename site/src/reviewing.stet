@@ -1,11 +1,12 @@
 // A search that's looked back on, by the trainee who made it or by an instructor.
 import ../../src/reviews { Review }
+import ./addresses { Address }
 import ./diagram { Diagram }
 import ./narrowing { Legend, Narrowing }
 import ./parts { Stat, color_of }
 import ./wording { between, letter, letters }
 
-pub view Reviewing(review: Review, subtitle: Str, children: view()) {
+pub view Reviewing(review: Review, subtitle: Str, email: Text? = none, children: view()) {
   live totals = review.totals
 
   // A trainee who has just diagnosed may have scrolled far down.
@@ -13,7 +14,11 @@ pub view Reviewing(review: Review, subtitle: Str, children: view()) {
 
   <title>{review.title}</title>
   <header>
-    <hgroup><h1>{review.title}</h1><p>{subtitle}</p></hgroup>
+    <hgroup>
+      <h1>{review.title}</h1>
+      <p>{subtitle}</p>
+      if email is some(address) { <p><Address email={address}/></p> }
+    </hgroup>
     children()
   </header>
   <div class="alert {color_of(review.outcome)}" id="verdict" tabindex="-1">

@@ -1,19 +1,30 @@
 // The instructors' table of every trainee, over all of the exercises.
+import fields
 import extra/data_table { DataTable, column }
-import ../../src/standings
+import ../../src/people
+import ../../src/standings { Standing }
+import ./addresses { Address, emails_by_id }
 import ./layout { Shell }
 
+// The address is part of the row so that the table's search finds it.
+data Row { standing: Standing, email: Text }
+
+Row is fields.Fields
+
 view StandingsScreen() at "/standings" in Shell {
-  live rows = await Server.standings.list()
+  live ranked = await Server.standings.list()
+  live everyone = await Server.people.list()
+  live emails = emails_by_id(@everyone)
+  live rows = @ranked.map(it => Row { standing: it, email: @emails.get(it.trainee_id) else "" })
   live columns = [
-    column("name", "Trainee"),
-    column("started", "Started"),
-    column("full_credits", "Full credit"),
-    column("wasted_minutes", "Told nothing new"),
-    column("minutes", "Time spent"),
-    column("over_par", "Against par"),
+    column("standing.name", "Trainee", also_shows: ["email"]),
+    column("standing.started", "Started"),
+    column("standing.full_credits", "Full credit"),
+    column("standing.wasted_minutes", "Told nothing new"),
+    column("standing.minutes", "Time spent"),
+    column("standing.over_par", "Against par"),
   ]
-  live table = data_table.table(@rows, row => row.trainee_id, @columns)
+  live table = data_table.table(@rows, row => row.standing.trainee_id, @columns)
 
   <title>"Standings"</title>
   <main class="flow">
@@ -24,9 +35,13 @@ view StandingsScreen() at "/standings" in Shell {
     <DataTable table={@table} label="Standings" empty="Nobody has started an exercise yet.">
       view cell(row, field) {
         match field {
-          "wasted_minutes" => "{row.wasted_minutes} min"
-          "minutes" => if row.minutes is some(minutes) { "{minutes} min" }
-          "over_par" => if row.over_par is some(over) {
+          "standing.name" => {
+            "{row.standing.name}"
+            <Address email={row.email}/>
+          }
+          "standing.wasted_minutes" => "{row.standing.wasted_minutes} min"
+          "standing.minutes" => if row.standing.minutes is some(minutes) { "{minutes} min" }
+          "standing.over_par" => if row.standing.over_par is some(over) {
             <span class="badge" class.success={over <= 0}>{against_par(over)}</span>
           }
           else => "{@table.cell_text(row, field)}"
