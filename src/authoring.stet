@@ -4,8 +4,9 @@ import unicode
 import server/backend { Staff, Tx, User }
 import server/private_rows { Private }
 import ../share/exercise { Report, Stage, Title }
-import ../share/line { Points }
+import ../share/line { Point, Points }
 import ./access
+import ./record
 import ./state { Exercise, State }
 
 // All that an instructor decides about an exercise.
@@ -16,6 +17,38 @@ pub data Design { title: Title, report: Report, points: Points, broken: Size }
 pub data Authored { key id: Text, design: Design, stage: Stage }
 
 export query one(staff: Staff, db: State, id: Text) -> Authored { load(db, staff, id) }
+
+// Whether `other_id` is another exercise, which trainees have been given with this line and break.
+spec fn gives_away(db: State, other_id: Text, id: Text) -> Bool {
+  other_id != id
+    and db.exercises.row(other_id)?.stage is some(:open) | some(:closed)
+    and record.broken(db, other_id) == record.broken(db, id)
+    and db.exercises.row(other_id) is some(other)
+    and db.exercises.row(id) is some(this)
+    and have_same_names(other.points, this.points)
+}
+
+// Returns the title of an exercise from which trainees may already know this one's break.
+export query known_from(staff: Staff, db: State, id: Text) -> Text? {
+  claim if succeeds {
+    match result {
+      some(title) => any other_id: Text {
+        gives_away(db, other_id, id) and db.exercises.row(other_id)?.title == title
+      }
+      none => every other_id: Text { not gives_away(db, other_id, id) }
+    }
+  }
+
+  (user, design) = (User.of_staff(staff), load(db, staff, id).design)
+  (_, known) = try access.exercises(db, user).first_where(((other_id, other)) => {
+    other_id != id
+      and other.stage != :draft
+      and access.broken_stretch(db, user, other_id) == design.broken
+      and have_same_names(other.points, design.points)
+  })
+
+  known.title
+}
 
 // Saves a draft, and returns its id.
 export mutation create(_: Staff, edit db: State, edit tx: Tx, design: Design) -> Text {
@@ -96,6 +129,10 @@ fn check_design(design: Design) {
   if Set.of(points.map(point => as_read(point.name))).size < points.size {
     fail calls.invalid("Give each point a different name, so that trainees can tell them apart.")
   }
+}
+
+fn have_same_names(points: [Point], others: [Point]) -> Bool {
+  points.map(point => as_read(point.name)) == others.map(point => as_read(point.name))
 }
 
 // Returns what's compared of a point's name. Invisible characters go first, since one could be in

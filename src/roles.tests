@@ -132,6 +132,7 @@ fn reads(client: TestClient, id: Str, trainee_id: Str) -> List<Call> {
     client.new_call(Server.exercises.list()),
     client.new_call(Server.exercises.show(id)),
     client.new_call(Server.authoring.one(id)),
+    client.new_call(Server.authoring.known_from(id)),
     client.new_call(Server.results.review(id, trainee_id)),
     client.new_call(Server.standings.list()),
     client.new_call(Server.people.list()),

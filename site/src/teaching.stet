@@ -45,7 +45,12 @@ view Buttons(authored: Authored, has_work: Bool) {
   live decision = calls.deciding_on(authored)
 
   fn open() {
-    detail = "After that, its line, its costs and its break can't be changed."
+    var detail = "After that, its line, its costs and its break can't be changed."
+    known_from = await Server.authoring.known_from(authored.id)
+    if known_from is some(title) {
+      detail += " Trainees may already know this break from {title}."
+    }
+
     if await dialog.confirm("Open this exercise?", detail: detail, accept: "Open it") {
       await Server.authoring.open(@decision.seen)
     }
