@@ -115,12 +115,17 @@ test "once joining has closed, no code is mailed or accepted, even after a resta
 
 test "a sign-in screen that's open follows the admin's choice" with scenarios, test_tabs {
   play(() => {
-    (admin, tab) = (signed_in("admin"), open_tab("/"))
+    (admin, (ann, ann_id)) = (signed_in("admin"), invited("ann"))
+    (welcome, ended) = (open_tab("/"), ann.open_tab("/"))
+    admin.send(Server.people.set_disabled(ann_id, true))
+    expect becomes_true(1m, () => ended.is_visible("Your session has ended."))
     for choice in [Joining.by_invitation, Joining.open] {
       admin.send(Server.people.set_joining(choice))
       wait(2s)
-      expect tab.is_visible("Create an account") == (choice == :open)
-      expect tab.screen().contains("Joining is by invitation only.") == (choice != :open)
+      for tab in [welcome, ended] {
+        expect tab.is_visible("Create an account") == (choice == :open)
+        expect tab.screen().contains("Joining is by invitation only.") == (choice != :open)
+      }
     }
   })
 }
