@@ -3,15 +3,18 @@
 A web app for training telephone line technicians. An instructor lays out a line from the exchange to a house, gives each test point a cost in minutes, and hides one break. Trainees listen for a dial tone at the points that they choose, and then name the broken stretch. Their review shows what each test ruled out, which told them nothing new, and how the best plan would have gone. Instructors follow the searches live, and compare the minutes spent.
 
 ## Starting it
-It's written in Stet, and its tests and `stet run --watch` need Node 22.15 or later.
+It's written in Stet, and its tests and `stet run --watch` need Node 22.15 or later. The page's tests need Chromium too.
 
     ADMIN_EMAIL=you@example.com ADMIN_PASSWORD=… stet run --watch
 
-Open the address that it prints, sign in as that admin, and press New exercise. Anyone else can join as a trainee, with a code that's mailed to them, and `stet run` prints that mail. Admins make instructors on the People screen, and can demote or disable each other. The server also starts with no settings, but then has no instructor.
+Open the address that it prints, sign in as that admin, and press New exercise. Until an admin closes joining, anyone else can join as a trainee, with a code that's mailed to them, and `stet run` prints that mail. Admins make instructors on the People screen, and can demote or disable each other. The server also starts with no settings, but then has no instructor.
 
 NOTES.md has the rules and the open questions. In the code, start at src/search.stet, src/state.stet and src/access.stet. The page is in site/. After a change, run `stet prove --thorough` and `stet test --thorough --scripts`, and `stet accept` if a saved type has changed.
 
 ## Running a graded course
+- Have an admin choose "By invitation only" on People. Any diagnosis shows the break, so otherwise a trainee can look at it from a second account. Accounts that are already there keep working, so disable any that you don't know. The results show each trainee's email address under their name.
+- A demoted instructor may work on any open exercise, and may already know its break.
+- A copy keeps its original's break, so move it. You're warned before you open a draft that has the same point names and break as an open or closed exercise.
 - The points on a line need different names. Case, zero-width characters and soft hyphens are ignored, and any run of white space counts as one space. Other look-alikes, such as O and 0, count as different, so avoid those yourself.
 
 ## What's proved
@@ -21,6 +24,7 @@ For every change that the server can save (src/state.stet and src/rules.stet):
 - A trainee adds only to their own work, and only while the exercise is open. No point is saved twice in it.
 - No test or diagnosis is changed or removed, and no test follows a diagnosis.
 - A diagnosis names a stretch that's on its line.
+- Only an admin changes who may join. While it's by invitation, only an instructor or an admin adds a new person's name. That no account is made without its name, and that a refused visitor is mailed no code, are only tested.
 
 For a trainee's two actions (src/fieldwork.stet):
 - A test or a diagnosis is accepted exactly when they're a trainee who hasn't diagnosed, the exercise is open, and they name an untested point or a stretch on its line.
@@ -37,6 +41,9 @@ For the replies behind the screens. Each is held to src/record.stet, which says 
 - The review, the comparison and the standings use the par that src/par.stet gives for that line and break, and the review has its tests. That this par is right is only tested.
 - The comparison, the standings and an instructor's look at a review have each trainee's work under that trainee's own name.
 
+For the warning about a known break (src/authoring.stet):
+- The server names another open or closed exercise with the same names and break exactly when there is one. Comparing the names, and showing the warning, are only tested.
+
 For what's hidden from a trainee (src/secrecy.stet):
 - The replies to the list, an exercise's screen, a test and a diagnosis, including their refusals, don't depend on a draft or on another trainee's work. Nor do they depend on a break, until the trainee diagnoses or its exercise closes.
 - After an accepted test, those replies tell only which side of that point the break is on. After an accepted diagnosis, they uncover only that exercise's break. After a refusal, they tell nothing more.
@@ -51,12 +58,13 @@ These proofs trust Stet's store and its sign-in, take the caller's role as given
 - Rows that another release saved. A release won't start unless each line has one break, each reading is true, no point is charged twice and each diagnosis is on its line.
 
 ## What's only tested
-- That the running server gives away no break, draft or other trainee's test through any call, by playing a scene twice with different secrets. That leaves out choosing a password, which those tests can't make up.
+- That the running server gives away no break, draft, email address or other trainee's test through any call, by playing a scene twice with different secrets. That leaves out choosing a password, which those tests can't make up.
 - That the server agrees with a plain model, and doesn't panic, over made-up lessons (src/record.tests). That includes the counts of who has started, who has diagnosed and who tested each point.
 - That an instructor's proper call is accepted and saves what was asked, and that a refusal says why.
 - That saved work lasts through a change of role, and that a demoted instructor loses sight of what's hidden. That holds for a call that's on its way, too. Everything else about accounts is only tested too.
+- That a line is refused just when two of its names read the same, and that an older line with such names keeps working.
 - That par comes from the best plan, against every possible plan for lines of up to seven points.
-- Everything on the page, including the quickest and average times and a trainee's running total, which it works out itself. That also covers keeping an unsaved line, and drawing one that two instructors have changed.
+- Everything on the page, including the quickest and average times and a trainee's running total, which it works out itself. That also covers keeping an unsaved line, drawing one that two instructors have changed, where a drawing is scrolled to, and which address goes with which trainee.
 - Calls made at once, screens that are out of date, lost replies, crashes and restarts.
 
 ## Ready-made parts
