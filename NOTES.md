@@ -1,7 +1,7 @@
 # Notes
 
 ## Open questions
-- **Should the page also scroll down to the break?** Today only the drawing moves, and only sideways. So on a phone, where the line runs downward, and in the editor, where it follows the list of points, the reader may have to scroll down to it. Jumping there would hide the verdict, or the top of the form.
+- **Should a Method exercise warn when trainees may know its best plan?** The best choices depend only on the costs, and every review shows some of them. So a copy with a moved break and the same costs can be worked from memory. Today it opens with no warning, since the ranking makes no difference to that.
 
 ## Rules that always hold
 Who may see and do what:
@@ -11,6 +11,7 @@ Who may see and do what:
 - A trainee sees the exercises that have been opened, and their own work on them. They never see a draft.
 - A trainee never sees another trainee's tests, minutes or diagnosis, or whether they have any.
 - A trainee isn't shown the break until they've named a stretch, or the exercise has closed. A refused test or diagnosis tells them nothing about it.
+- A trainee is sent no loss or best point for an exercise until their review, and is never sent its costliest choices.
 - Nothing on a working trainee's screen, including where the drawing is scrolled to, tells more about the break than their own tests do.
 - Only an instructor lays out, changes, opens, closes or deletes an exercise. Instructors see every break and everyone's work, so they can't test or diagnose.
 - An admin is an instructor who also gives out roles.
@@ -19,7 +20,7 @@ Who may see and do what:
 The line:
 - Every line has exactly one break, on one of its stretches.
 - Points before the break always have a tone, and points after it never do.
-- Once an exercise is open, its line, its costs and its break never change.
+- Once an exercise is open, its line, its costs, its break and its ranking never change.
 - An exercise goes from draft to open to closed, and never back.
 
 A trainee's work:
@@ -30,6 +31,8 @@ A trainee's work:
 - A diagnosis is final, and no test comes after it.
 - A diagnosis earns full credit only when the trainee's own tests leave one possible stretch, and they name it.
 - A trainee's minutes are the sum of their tested points' costs, on every screen.
+- A test's loss depends only on the line's costs and that trainee's earlier readings, never on its own result. It's 0.0 exactly when no choice was better.
+- Under Method, full credit from best choices alone takes first place, wherever the break is.
 
 ## Other rules
 - There's one class. Every instructor shares its exercises and sees all of its trainees.
@@ -42,15 +45,24 @@ A trainee's work:
 - A review comes as soon as its trainee diagnoses, and shows the break even after a wrong answer with no tests. With joining closed, that look costs their only attempt.
 - A right answer that the tests didn't settle is a lucky guess. It gets no place, and ranks below every full credit and above a wrong answer.
 - A drawing that marks the break opens scrolled sideways to it. If a draft's break moves, the drawing follows, until its reader has scrolled it. After that, only they move it. A working trainee's drawing opens at the exchange.
+- The page never scrolls down to the break, even where that's out of sight, as on a phone.
 - A test told them nothing new if their earlier tests had already settled its result. Its minutes still count.
-- Par is what the best plan spends on this break. That plan has the fewest minutes on average over all the stretches, so luck can beat par. Where two tests are equally good, it takes the one that splits the line more evenly.
+- Par is what the best plan spends on this break. That plan has the fewest minutes on average over all the stretches, so luck can beat par. Where two tests are equally good, it takes the one that splits the line more evenly, and then the one nearer the exchange.
+- Take the stretches that were possible just before a test as equally likely. A point's outlook is its cost, plus the fewest minutes on average that are then needed to leave one stretch. The test loses its point's outlook less the best outlook on offer. So one that told nothing new loses its whole cost, even when only one stretch was left.
+- Each test's loss is rounded up to a tenth of a minute, and shown with one decimal. Every total adds up those rounded losses.
+- In a review, a test that lost 0.0 says "Best choice", even where par took another point. Any other says what it lost, and which point par would take with those stretches left, or "No test was needed" if only one was. That goes for old and unfinished reviews, and for an instructor's look at a search in progress.
+- An exercise is ranked by "Minutes spent" or by "Method". It starts at "Minutes spent", as does one that was saved before there was a choice, and a copy keeps the choice.
+- Everyone sees the ranking on the exercise's screen. Under Method, a working trainee is told that their choices count, and not their luck.
 - The points on a line need different names. Case, spaces at either end, zero-width characters and soft hyphens make no difference, and any run of white space counts as one space.
 - A line that was saved with names that now count as the same can still be opened, worked and reviewed. An edit or a copy of it is saved only once they've been renamed.
 - An exercise can be deleted only until a trainee has tested or diagnosed on it. Each trainee gets one attempt, so to run it again, make a copy. A copy has the same break until it's moved.
-- If a draft has the same point names, in the same order, and the same break as an open or closed exercise, "Open this exercise?" warns of that, and names one such exercise. Names are compared as they are within a line. Titles, reports, kinds and costs make no difference, and the instructor may still open it.
+- If a draft has the same point names, in the same order, and the same break as an open or closed exercise, "Open this exercise?" warns of that, and names one such exercise. Names are compared as they are within a line. Titles, reports, kinds, costs and rankings make no difference, and the instructor may still open it.
 - When two instructors' edits meet, the break keeps its letter. So if each removes a point before it, it ends up one stretch nearer the house. The second save is stopped once, with the new place shown.
-- In the comparison, only full credit gets a place, or counts toward the quickest and the average time. Equal minutes share a place.
-- Standings go by the number of full credits, and then by the minutes against par on those exercises.
+- The comparison shows minutes lost beside time spent. It goes by outcome, then by minutes spent or, under Method, by minutes lost, and then by name.
+- In the comparison, only full credit gets a place, or counts toward the quickest and the average time. Equal minutes share a place. Under Method, equal losses do, whatever the minutes spent.
+- An instructor's screen for an open or closed exercise lists its three costliest choices, live, under either ranking. A choice is one point, tested with the same stretches still possible. Everyone's tests count, whatever their outcome, and best choices are left out.
+- The choice with the greatest total loss comes first. Ties go to the point nearer the exchange, and then by the first and the last possible stretch in the same way.
+- Standings go by the number of full credits, and then by "Behind the plan". Over a trainee's full credits, that adds minutes lost on Method exercises and minutes against par on the others, so it can be negative. It's blank with no full credit.
 - Someone who is promoted, demoted or disabled stays in the comparison and the standings, with their place.
 - The comparison, the standings and an instructor's look at a review show each trainee's email address with their name, even if they've since been promoted or disabled. It has no part in the order.
 - A demoted instructor may work on any open exercise, for full credit and a place, though they may know its break.
