@@ -21,3 +21,6 @@ pub table Outcome | label: Str {
   working         | "Still working"
   not_started     | "Not started"
 }
+
+// Minutes, to one decimal place.
+pub type Tenths = Decimal(1)

@@ -8,48 +8,69 @@ import ./steps { Step }
 data Choice { point: Size, total: Int }
 
 // A choice for each run of two or more stretches.
-type Plan = Map<Suspects, Choice>
+type Choices = Map<Suspects, Choice>
 
-// Returns the tests that the best plan makes when this stretch is the broken one.
-pub fn route(points: [Point], broken: Size) -> List<Step> {
-  plan = best_plan(points)
-  var readings = List<Reading>()
-  while plan.get(search.suspects(points.size, readings)) is some(choice) {
-    readings.push(search.take_reading(choice.point, broken))
-  }
-
-  steps.replay(points, readings)
-}
-
-pub fn minutes(points: [Point], broken: Size) -> Int { steps.totals(route(points, broken)).minutes }
+pub type Plan { pub readonly points: List<Point>, choices: Choices }
 
 // Short runs are planned first, since a test splits a run into two shorter ones.
-fn best_plan(points: [Point]) -> Plan {
-  var plan: Plan = Map()
+pub fn best_plan(points: [Point]) -> Plan {
+  var choices: Choices = Map()
   for length in 1..=points.size {
     for first in 0..=points.size - length {
       left = Suspects { first, last: first + length }
-      plan[left] = best_choice(points, plan, left)
+      choices[left] = best_choice(points, choices, left)
     }
   }
 
-  plan
+  Plan { points, choices }
+}
+
+// Returns none once there's only one stretch left.
+pub fn Plan.best_point(self, left: Suspects) -> Size? { @choices.get(left)?.point }
+
+// Returns the tests that the best plan makes when this stretch is the broken one.
+pub fn Plan.route(self, broken: Size) -> List<Step> {
+  var readings = List<Reading>()
+  while @best_point(search.suspects(@points.size, readings)) is some(point) {
+    readings.push(search.take_reading(point, broken))
+  }
+
+  steps.replay(@points, readings)
+}
+
+pub fn Plan.minutes(self, broken: Size) -> Int { steps.totals(@route(broken)).minutes }
+
+// How many more minutes it takes to begin at this point than at the best one, added up over the
+// suspects.
+pub fn Plan.detour(self, left: Suspects, point: Size) -> Int {
+  outlook(@points, @choices, left, point) - total_for(@choices, left.first, left.last)
 }
 
 // A tie goes to the point that's nearest the middle, since halving is the habit to learn.
-fn best_choice(points: [Point], plan: Plan, left: Suspects) -> Choice {
+fn best_choice(points: [Point], choices: Choices, left: Suspects) -> Choice {
   Suspects { first, last } = left
-  choices = List.filled_by(last - first, offset => {
+  offered = List.filled_by(last - first, offset => {
     point = first + offset
-    later = total_for(plan, first, point) + total_for(plan, point + 1, last)
-    Choice { point, total: points[point].minutes * (last - first + 1) + later }
+    Choice { point, total: outlook(points, choices, left, point) }
   })
 
-  choices.min_by(choice => (choice.total, (2 * choice.point + 1 - first - last).abs()))
+  offered.min_by(choice => (choice.total, (2 * choice.point + 1 - first - last).abs()))
     else panic("a run has a point inside it")
 }
 
-fn total_for(plan: Plan, first: Int, last: Int) -> Int {
+// The minutes for this test and the best ones after it, added up over the suspects.
+fn outlook(points: [Point], choices: Choices, left: Suspects, point: Size) -> Int {
+  Suspects { first, last } = left
+  later = if first <= point < last {
+    total_for(choices, first, point) + total_for(choices, point + 1, last)
+  } else {
+    total_for(choices, first, last)
+  }
+
+  points[point].minutes * (last - first + 1) + later
+}
+
+fn total_for(choices: Choices, first: Int, last: Int) -> Int {
   if first == last { return 0 }
-  plan.get(Suspects { first, last })?.total else panic("shorter runs are planned first")
+  choices.get(Suspects { first, last })?.total else panic("shorter runs are planned first")
 }

@@ -80,7 +80,7 @@ pub spec fn was_settled(readings: [Reading], i: Int) -> Bool {
 pub spec fn par_minutes(db: State, id: Text) -> Int {
   saved = db.exercises.row(id) else return 0
   actual = broken(db, id) else return 0
-  par.minutes(saved.points, actual)
+  par.best_plan(saved.points).minutes(actual)
 }
 
 // What one exercise adds to a trainee's standing.

@@ -99,7 +99,7 @@ pub fn of_exercise(db: State, user: User, id: Str) -> Results {
     for reading in attempt.readings { times_tested[reading.point] += 1 }
   }
 
-  par_minutes = par.minutes(saved.points, broken)
+  par_minutes = par.best_plan(saved.points).minutes(broken)
   Results { scores: ranked(scores), times_tested, par_minutes }
 }
 

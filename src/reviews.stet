@@ -32,7 +32,7 @@ pub spec fn Review.is_of(self, db: State, id: Text, trainee_id: Text) -> Bool {
     and @left.are_left_by(@points.size, work.readings)
     and @steps == steps.replay(@points, work.readings)
     and record.broken(db, id) is some(actual)
-    and @par_steps == par.route(@points, actual)
+    and @par_steps == par.best_plan(@points).route(actual)
     and @par_minutes == record.par_minutes(db, id)
     and @totals.are_of(@points, work.readings)
 }
@@ -41,7 +41,7 @@ pub spec fn Review.is_of(self, db: State, id: Text, trainee_id: Text) -> Bool {
 pub fn find(db: State, user: User, id: Str, attempt: Attempt) -> Review? {
   saved = access.exercise(db, user, id)
   broken = try access.broken_stretch(db, user, id)
-  par_steps = par.route(saved.points, broken)
+  par_steps = par.best_plan(saved.points).route(broken)
   Review {
     title: saved.title,
     points: saved.points,
