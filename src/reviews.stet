@@ -1,8 +1,9 @@
 // Looking back on a trainee's search.
 import server/backend { User }
-import ../share/exercise { Outcome }
+import ../share/exercise { Outcome, Tenths }
 import ../share/line { Point }
 import ./access
+import ./losses { Judgment }
 import ./par
 import ./record
 import ./search { Suspects }
@@ -16,7 +17,9 @@ pub data Review {
   named: Int?,
   outcome: Outcome,
   steps: List<Step>,
+  judgments: List<Judgment>,  // one for each step
   totals: Totals,
+  lost: Tenths,
   left: Suspects,
   par_steps: List<Step>,
   par_minutes: Int,
@@ -41,7 +44,9 @@ pub spec fn Review.is_of(self, db: State, id: Text, trainee_id: Text) -> Bool {
 pub fn find(db: State, user: User, id: Str, attempt: Attempt) -> Review? {
   saved = access.exercise(db, user, id)
   broken = try access.broken_stretch(db, user, id)
-  par_steps = par.best_plan(saved.points).route(broken)
+  plan = par.best_plan(saved.points)
+  judgments = losses.of_search(plan, attempt.readings)
+  par_steps = plan.route(broken)
   Review {
     title: saved.title,
     points: saved.points,
@@ -49,7 +54,9 @@ pub fn find(db: State, user: User, id: Str, attempt: Attempt) -> Review? {
     named: attempt.named,
     outcome: outcome(saved, attempt, broken),
     steps: steps.replay(saved.points, attempt.readings),
+    judgments,
     totals: steps.spent(saved.points, attempt.readings),
+    lost: losses.total(judgments),
     left: search.suspects(saved.points.size, attempt.readings),
     par_steps,
     par_minutes: steps.totals(par_steps).minutes,

@@ -1,10 +1,21 @@
-import test_tabs { css }
+import test_tabs { BrowserTab, css }
 import server/scenarios { becomes_true }
 import ../share/line { max_points, points_costing }
 import ./account { joined, signed_in }
 import ./authoring { Design, mill_lane, opened }
 import ./fieldwork { test_on_page, work }
 import ./main { play }
+import ./people { invited }
+
+// What a review says about the choice of each test.
+pub fn losses_shown(tab: BrowserTab) -> List<Text> {
+  List.filled_by(tab.count(css("#search li")), i => {
+    tab.texts(css("#search li:nth-child({i + 1}) .loss > *")).join(": ")
+  })
+}
+
+// Time spent, minutes lost, the time that told nothing new, and par.
+pub fn totals_shown(tab: BrowserTab) -> List<Text> { tab.texts(css(".stats dd:not(.muted)")) }
 
 test "a review shows what each test ruled out, and which told nothing new"
     with scenarios, test_tabs {
@@ -35,8 +46,17 @@ test "a review shows what each test ruled out, and which told nothing new"
 
     // The best plan tests P4, P2 and P3, for 2 + 8 + 32 minutes.
     expect tab.texts(css("#par .words:first-child b")) == ["1. P4", "2. P2", "3. P3"]
-    expect tab.texts(css(".stats dd"))
-      == ["46 min", "4 tests", "4 min", "1 test", "42 min", "3 tests"]
+    expect tab.texts(css(".stats dd")) == [
+      "46 min",
+      "4 tests",
+      "6.0 min",
+      "against the best choices",
+      "4 min",
+      "1 test",
+      "42 min",
+      "3 tests",
+    ]
+    expect tab.count(css("#par .loss")) == 0
   })
 }
 
@@ -82,8 +102,84 @@ test "the longest and costliest line can be tested from end to end" with scenari
 
     tab = ann.open_tab("/exercises/{id}")
     expect tab.is_visible("The tests left only stretch B possible, and U was named.")
-    expect tab.texts(css(".stats dd"))[..4] == ["9600 min", "20 tests", "8640 min", "18 tests"]
+    expect tab.texts(css(".stats dd"))[..6]
+      == ["9600 min", "20 tests", "9318.9 min", "against the best choices", "8640 min", "18 tests"]
     expect tab.count(css(".wasted small", text: "It was already dead at P2")) == 18
     expect tab.is_focused(css("#verdict"))
+  })
+}
+
+// ## Minutes lost
+
+test "a review says what each test lost, and which point was best" with scenarios, test_tabs {
+  set_time_limit(2m)
+  play(() => {
+    id = opened(signed_in("admin"), mill_lane())
+    best = "Best choice"
+    cases: List<(Text, List<Size>, List<Text>, List<Text>)> = [
+      ("ann", [3, 1, 2], [best, best, best], ["42 min", "0.0 min"]),
+      ("bob", [3, 2], [best, "Lost 13.0 min: P2 was best"], ["34 min", "13.0 min"]),
+      ("cy", [3, 0, 1, 2], [best, best, best, best], ["46 min", "0.0 min"]),
+      (
+        "di",
+        [2, 0, 3, 4],
+        [
+          "Lost 18.4 min: P4 was best",
+          "Lost 4.0 min: P4 was best",
+          best,
+          "Lost 16.0 min: No test was needed",
+        ],
+        ["54 min", "38.4 min"],
+      ),
+      ("ed", [], [], ["0 min", "0.0 min"]),
+    ]
+    for (name, tested, said, totals) in cases {
+      trainee = joined(name)
+      work(trainee, id, tested, named: 3)
+      tab = trainee.open_tab("/exercises/{id}")
+      expect losses_shown(tab) == said and totals_shown(tab)[..2] == totals
+      expect tab.screen().contains("Minutes lost are how much longer")
+      if name == "di" {
+        expect tab.texts(css(".wasted b")) == ["2. P1", "Nothing new", "4. P5", "Nothing new"]
+      }
+    }
+  })
+}
+
+test "a loss of a third of a minute is shown as 0.4" with scenarios, test_tabs {
+  play(() => {
+    design = Design { ..mill_lane(broken: 2), points: points_costing([6, 5]) }
+    (id, ann) = (opened(signed_in("admin"), design), joined("ann"))
+    work(ann, id, [0, 1], named: 2)
+    tab = ann.open_tab("/exercises/{id}")
+    expect losses_shown(tab) == ["Lost 0.4 min: P2 was best", "Best choice"]
+    expect totals_shown(tab)[..2] == ["11 min", "0.4 min"]
+  })
+}
+
+test "an instructor sees a loss at once, and its trainee is sent none until their review"
+    with scenarios, test_tabs {
+  set_time_limit(2m)
+  play(() => {
+    (ines, (gus, gus_id)) = (signed_in("admin"), invited("gus"))
+    id = opened(ines, mill_lane())
+    tab = gus.open_tab("/")
+    tab.click("Mill Lane")
+    test_on_page(tab, "P3, 32 min")
+    look = ines.open_tab("/exercises/{id}/trainees/{gus_id}")
+    expect losses_shown(look) == ["Lost 18.4 min: P4 was best"]
+      and totals_shown(look)[1] == "18.4 min"
+
+    for path in ["", "exercises/{id}/trainees/{gus_id}", "standings", "exercises/{id}"] {
+      tab.visit("/{path}")
+    }
+
+    telltales = ["\"lost\"", "\"best\"", "18.4"]
+    expect not telltales.any(it => tab.received_text().contains(it))
+    ines.send(Server.authoring.close(id))
+    expect becomes_true(15s, () => tab.is_visible("Unfinished"))
+    expect telltales.all(it => tab.received_text().contains(it))
+    expect losses_shown(tab) == ["Lost 18.4 min: P4 was best"]
+      and totals_shown(tab)[1] == "18.4 min"
   })
 }

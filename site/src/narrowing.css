@@ -11,6 +11,15 @@ li {
 .wasted { background: color-mix(in srgb, var(--waste) 18%, transparent) }
 .words { display: grid; overflow-wrap: anywhere }
 b { font-weight: 600 }
+.loss {
+  display: flex;
+  flex-wrap: wrap;
+  grid-column: 1 / -1;
+  gap: 0.25rem 0.5rem;
+  align-items: baseline;
+  margin-top: -0.4rem;
+  overflow-wrap: anywhere;
+}
 
 .strip { display: grid; grid-auto-flow: column; grid-auto-columns: minmax(0, 1fr); gap: 4px }
 .cell {

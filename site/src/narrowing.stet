@@ -1,9 +1,11 @@
 // A row for each test, with a strip that shows which stretches it left.
 import ../../share/line { Point }
+import ../../src/losses { Judgment }
 import ../../src/steps { Step }
-import ./wording { heard, letter, letters }
+import ./wording { better_choice, heard, letter, letters }
 
-pub view Narrowing(points: [Point], steps: [Step]) {
+// Par's own tests come with no judgments.
+pub view Narrowing(points: [Point], steps: [Step], judgments: List<Judgment> = []) {
   <ol>
     for i, step in steps {
       <li class.wasted={step.is_wasted}>
@@ -16,9 +18,21 @@ pub view Narrowing(points: [Point], steps: [Step]) {
           <b>{lesson(step)}</b>
           <small class="muted">{note(points, step)}</small>
         </div>
+        if judgments.get(i) is some(judgment) { <Loss points={points} judgment={judgment}/> }
       </li>
     }
   </ol>
+}
+
+view Loss(points: [Point], judgment: Judgment) {
+  <div class="loss">
+    if judgment.lost == 0 {
+      <span class="badge success">"Best choice"</span>
+    } else {
+      <span class="badge warning">"Lost {judgment.lost} min"</span>
+      <small>{better_choice(points, judgment.best)}</small>
+    }
+  </div>
 }
 
 // Screen readers get the same from the words beside it.

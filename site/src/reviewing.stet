@@ -37,6 +37,7 @@ pub view Reviewing(review: Review, subtitle: Str, email: Text? = none, children:
   />
   <dl class="stats">
     <Stat label="Time spent" value="{@totals.minutes} min" note={tests(@totals.tests)}/>
+    <Stat label="Minutes lost" value="{review.lost} min" note="against the best choices"/>
     <Stat
       label="Told nothing new"
       value="{@totals.wasted_minutes} min"
@@ -44,10 +45,13 @@ pub view Reviewing(review: Review, subtitle: Str, email: Text? = none, children:
     />
     <Stat label="Par" value="{review.par_minutes} min" note={tests(review.par_steps.size)}/>
   </dl>
+  <p class="muted">
+    "Minutes lost are how much longer these choices take than the best ones, on average over the stretches that were still possible, so luck plays no part."
+  </p>
   <section id="search">
     <header><h2>"How each test narrowed the search"</h2><Legend/></header>
     if review.steps.is_empty() { <p class="muted">"No tests were made."</p> }
-    <Narrowing points={review.points} steps={review.steps}/>
+    <Narrowing points={review.points} steps={review.steps} judgments={review.judgments}/>
   </section>
   <section id="par">
     <hgroup>

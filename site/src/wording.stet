@@ -29,4 +29,10 @@ pub fn heard(has_tone: Bool) -> Str {
   if has_tone { "Dial tone" } else { "No tone" }
 }
 
+// Says what to do in place of a test that lost minutes.
+pub fn better_choice(points: [Point], best: Size?) -> Text {
+  point = best else return "No test was needed"
+  "{points[point].name} was best"
+}
+
 expect letter(0) == "A" and letter(line.max_points) == "U"
