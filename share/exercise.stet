@@ -12,6 +12,13 @@ pub table Stage | label: Str {
   closed        | "Closed"
 }
 
+// What orders those with the same outcome: the minutes that they spent, or the minutes that their
+// choices lost.
+pub table Ranking | label: Str {
+  minutes_spent   | "Minutes spent"
+  method          | "Method"
+}
+
 // Where one trainee stands on one exercise. The best comes first.
 pub table Outcome | label: Str {
   full            | "Full credit"

@@ -3,14 +3,20 @@ import calls { Edit, Seen }
 import unicode
 import server/backend { Staff, Tx, User }
 import server/private_rows { Private }
-import ../share/exercise { Report, Stage, Title }
+import ../share/exercise { Ranking, Report, Stage, Title }
 import ../share/line { Point, Points }
 import ./access
 import ./record
 import ./state { Exercise, State }
 
 // All that an instructor decides about an exercise.
-pub data Design { title: Title, report: Report, points: Points, broken: Size }
+pub data Design {
+  title: Title,
+  report: Report,
+  points: Points,
+  broken: Size,
+  ranking: Ranking = :minutes_spent,
+}
 
 // An exercise as an instructor saw it. Opening or deleting it is refused if any of this has
 // changed.
@@ -104,15 +110,15 @@ fn load(db: State, staff: Staff, id: Str) -> Authored {
 // Returns none for a trainee.
 pub fn find(db: State, user: User, id: Str) -> Authored? {
   if not access.is_instructor(user) { return none }
-  Exercise { title, report, points, stage } = access.exercise(db, user, id)
+  Exercise { title, report, points, stage, ranking } = access.exercise(db, user, id)
   broken = try access.broken_stretch(db, user, id)
-  Authored { id, design: Design { title, report, points, broken }, stage }
+  Authored { id, design: Design { title, report, points, broken, ranking }, stage }
 }
 
 fn save_draft(edit db: State, id: Str, design: Design) {
   check_design(design)
-  Design { title, report, points, broken } = design
-  db.exercises.put(id, Exercise { title, report, points, stage: :draft })
+  Design { title, report, points, broken, ranking } = design
+  db.exercises.put(id, Exercise { title, report, points, stage: :draft, ranking })
   db.breaks.put(id, Private(id, broken))
 }
 

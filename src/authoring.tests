@@ -1,5 +1,5 @@
 import test_tabs { BrowserTab, css }
-import server/scenarios { TestClient, wait }
+import server/scenarios { TestClient, becomes_true, kill, start, wait }
 import ../share/line { points_costing }
 import ./account { joined, sign_in_by_form, signed_in }
 import ./exercises
@@ -9,12 +9,13 @@ import ./people { invited }
 
 // Every set of these points adds up to different minutes. Unless you say otherwise, the break is in
 // stretch D, between P3 and P4.
-pub fn mill_lane(broken: Size = 3) -> Design {
+pub fn mill_lane(broken: Size = 3, ranking: Ranking = :minutes_spent) -> Design {
   Design {
     title: "Mill Lane",
     report: "Dead since the storm.",
     points: points_costing([4, 8, 32, 2, 16]),
     broken,
+    ranking,
   }
 }
 
@@ -189,6 +190,7 @@ test "an instructor lays out a line, hides the break, opens it and closes it"
     tab.click("Save draft")
     expect tab.is_visible("The break is in stretch B, between Corner and Gate.")
     expect tab.texts(css(".detail")) == ["15 min", "7 min"]
+    expect tab.is_visible("Ranked by minutes spent")
 
     tab.click("Open to trainees")
     tab.click("Open it")
@@ -272,7 +274,9 @@ test "a moved break gets no warning, until a draft that shares it is opened"
     third = ines.send(Server.authoring.create(Design { ..mill_lane(broken: 1), title: "Third" }))
     tab = copy_in_editor(ines, opened(ines, mill_lane()))
     for button in ["Stretch B", "Save draft", "Open to trainees"] { tab.click(button) }
-    expect tab.is_visible("After that, its line, its costs and its break can't be changed.")
+    expect tab.is_visible(
+      "After that, its line, its costs, its break and its ranking can't be changed."
+    )
     expect not tab.screen().contains("may already know")
     tab.click("Cancel")
     ines.send(Server.authoring.open(as_it_is(ines, third)))
@@ -312,6 +316,7 @@ test "a known break goes by the names, their order and the stretch, and nothing 
     disguised.points[2] = Point { id: 99, name: "barn", kind: :manhole, minutes: 480 }
     cases: List<(Design, Text?)> = [
       (disguised, "Mill Lane"),
+      (Design { ..disguised, ranking: :method }, "Mill Lane"),
       (Design { ..disguised, broken: 2 }, none),
       (line_named(["Pole 7", "Barn", "Gate"]), none),
       (line_named(["Pole 7", "Gate"]), none),
@@ -325,11 +330,66 @@ test "a known break goes by the names, their order and the stretch, and nothing 
   })
 }
 
+// ## The ranking
+
+test "a draft's ranking is fixed once it's opened, and its copy starts with it"
+    with scenarios, test_tabs {
+  set_time_limit(2m)
+  play(() => {
+    ines = signed_in("admin")
+    id = ines.send(Server.authoring.create(mill_lane()))
+    office = ines.open_tab("/exercises/{id}/edit")
+    office.type("Ranked by", "Method")
+    for button in ["Save draft", "Open to trainees", "Open it"] { office.click(button) }
+    expect office.is_visible("Ranked by method")
+    office.close()
+
+    going_back = Server.authoring.update(id, Edit.of(mill_lane(ranking: :method), mill_lane()))
+    expect ines.send(going_back) fails e and e.message.contains("can't be changed")
+    kill()
+    start([])
+    expect as_it_is(ines, id).value.design.ranking == :method
+
+    tab = copy_in_editor(ines, id)
+    expect tab.value("Ranked by") == "method"
+    tab.type("Ranked by", "Minutes spent")
+    tab.click("Save draft")
+    expect tab.is_visible("Ranked by minutes spent")
+    tab.click("Open to trainees")
+    expect tab.has_text(css("dialog"), "Trainees may already know this break from Mill Lane.")
+  })
+}
+
+test "a draft whose ranking a colleague has changed isn't opened unseen" with scenarios {
+  play(() => {
+    (ines, (omar, _)) = (signed_in("admin"), invited("omar", :instructor))
+    id = ines.send(Server.authoring.create(mill_lane()))
+    seen = as_it_is(ines, id)
+    _ = omar.send(Server.authoring.update(id, Edit.of(mill_lane(), mill_lane(ranking: :method))))
+    expect ines.send(Server.authoring.open(seen)) fails e and e.code == "changed_elsewhere"
+  })
+}
+
+test "a trainee sees the ranking as they work, and in their review" with scenarios, test_tabs {
+  set_time_limit(2m)
+  play(() => {
+    (ranking, said) = each((Ranking.minutes_spent, "minutes spent"), (Ranking.method, "method"))
+    (id, ann) = (opened(signed_in("admin"), mill_lane(ranking: ranking)), joined("ann"))
+    tab = ann.open_tab("/exercises/{id}")
+    expect tab.is_visible("Ranked by {said}")
+    expect tab.screen().contains("Your choices count, and not your luck.") == (ranking == :method)
+    expect tab.screen().contains("in as few minutes as you can") == (ranking == :minutes_spent)
+    work(ann, id, [], named: 0)
+    expect becomes_true(15s, () => tab.is_visible("Your review"))
+      and tab.is_visible("Ranked by {said}")
+  })
+}
+
 // ## Lines that were saved when their names were allowed
 
 // Each has its stage's name as its id.
 fn add_old_lines(edit db: State) {
-  Design { title, report, points, broken } = line_named(["Pole 7", "Pole  7"])
+  Design { title, report, points, broken, .. } = line_named(["Pole 7", "Pole  7"])
   for stage in Stage.all {
     db.exercises.put(stage.name, Exercise { title, report, points, stage })
     db.breaks.put(stage.name, Private(stage.name, broken))
@@ -381,7 +441,7 @@ test "a line that's being laid out lasts through a reload" with scenarios, test_
   })
 }
 
-type Editing = retitle | add_point | remove_point | change_kind | change_cost | move_break
+type Editing = retitle | add_point | remove_point | change_kind | change_cost | move_break | rerank
 
 fn make_edit(tab: BrowserTab, editing: Editing) {
   match editing {
@@ -391,6 +451,7 @@ fn make_edit(tab: BrowserTab, editing: Editing) {
     :change_kind => tab.type("Kind of point 1", "Manhole")
     :change_cost => tab.type("Minutes at point 1", "99")
     :move_break => tab.click("Stretch A")
+    :rerank => tab.type("Ranked by", "Method")
   }
 }
 
@@ -409,7 +470,7 @@ fn editor(instructor: TestClient, is_new: Bool) -> BrowserTab {
 }
 
 fn form_contents(tab: BrowserTab) -> List<Text> {
-  var contents = tab.texts(css(".broken .tag")) + [tab.value("Title")]
+  var contents = tab.texts(css(".broken .tag")) + [tab.value("Title"), tab.value("Ranked by")]
   for number in 1..=tab.count(css(".point")) {
     for part in ["Name of", "Kind of", "Minutes at"] {
       contents.push(tab.value("{part} point {number}"))

@@ -1,6 +1,6 @@
 // The list of exercises, and what each person is shown when they open one.
 import server/backend { User }
-import ../share/exercise { Outcome, Stage }
+import ../share/exercise { Outcome, Ranking, Stage }
 import ../share/line { Point }
 import ./access
 import ./authoring { Authored }
@@ -71,12 +71,20 @@ fn progress(db: State, user: User, id: Str, saved: Exercise) -> Progress {
 }
 
 // All that a trainee knows while they're looking for the break.
-pub data Job { id: Text, title: Text, report: Text, points: List<Point>, readings: List<Reading> }
+pub data Job {
+  id: Text,
+  title: Text,
+  report: Text,
+  ranking: Ranking,
+  points: List<Point>,
+  readings: List<Reading>,
+}
 
-// Whether this has the line and the costs that the trainee will be charged by, and their own tests.
+// Whether this has the line, costs and ranking that the trainee is judged by, and their own tests.
 spec fn Job.is_of(self, db: State, id: Text, trainee_id: Text) -> Bool {
   @id == id
     and db.exercises.row(id)?.points == @points
+    and db.exercises.row(id)?.ranking == @ranking
     and @readings == record.work(db, id, trainee_id).readings
 }
 
@@ -106,6 +114,6 @@ export query show(user: User, db: State, id: Text) -> Showing {
 
   attempt = access.own_attempt(db, user, id)
   if reviews.find(db, user, id, attempt) is some(review) { return :reviewing(review) }
-  Exercise { title, report, points, .. } = access.exercise(db, user, id)
-  :working(Job { id, title, report, points, readings: attempt.readings })
+  Exercise { title, report, ranking, points, .. } = access.exercise(db, user, id)
+  :working(Job { id, title, report, ranking, points, readings: attempt.readings })
 }

@@ -1,6 +1,6 @@
 // Looking back on a trainee's search.
 import server/backend { User }
-import ../share/exercise { Outcome, Tenths }
+import ../share/exercise { Outcome, Ranking, Tenths }
 import ../share/line { Point }
 import ./access
 import ./losses { Judgment }
@@ -12,6 +12,7 @@ import ./steps { Step, Totals }
 
 pub data Review {
   title: Text,
+  ranking: Ranking,
   points: List<Point>,
   broken: Int,
   named: Int?,
@@ -29,6 +30,7 @@ pub data Review {
 pub spec fn Review.is_of(self, db: State, id: Text, trainee_id: Text) -> Bool {
   work = record.work(db, id, trainee_id)
   db.exercises.row(id)?.points == @points
+    and db.exercises.row(id)?.ranking == @ranking
     and record.broken(db, id) == @broken
     and @named == work.named
     and @outcome == record.outcome(db, id, trainee_id)
@@ -49,6 +51,7 @@ pub fn find(db: State, user: User, id: Str, attempt: Attempt) -> Review? {
   par_steps = plan.route(broken)
   Review {
     title: saved.title,
+    ranking: saved.ranking,
     points: saved.points,
     broken,
     named: attempt.named,

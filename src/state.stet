@@ -4,7 +4,7 @@ import server/members
 import server/private_rows { Private }
 import server/saved_state
 import server/store
-import ../share/exercise { Report, Stage, Title }
+import ../share/exercise { Ranking, Report, Stage, Title }
 import ../share/joining { Joining }
 import ../share/line { Points }
 import ./roles { Role }
@@ -15,7 +15,13 @@ import ./search { Reading }
 pub type UserName = Text
   where not it.is_blank() and it.char_count() <= 100, "Enter a name of up to 100 characters."
 
-pub data Exercise { title: Title, report: Report, points: Points, stage: Stage = :draft }
+pub data Exercise {
+  title: Title,
+  report: Report,
+  points: Points,
+  stage: Stage = :draft,
+  ranking: Ranking = :minutes_spent,
+}
 
 // One trainee's work on one exercise. `named` is the stretch that they diagnosed, once they have.
 pub data Attempt { readings: List<Reading> = [], named: Size? = none }
@@ -85,7 +91,7 @@ pub State is saved_state.Stored {
     proved require kept_authors
 
     kept_lines = tx.keeps_rule(
-      "an opened line and its break never change",
+      "an opened line, its break and its ranking never change",
       rules.opened_lines_are_fixed(before, after),
     )
     proved require kept_lines

@@ -86,10 +86,15 @@ fn remove_line(edit db: State, id: Str) {
   db.breaks.remove(id)
 }
 
-test "an opened line and its break never change" {
+test "an opened line, its break and its ranking never change" {
   id = each("draft", "open", "closed")
   expect is_allowed("ines", db => put_break(edit db, id, 0)) == (id == "draft")
   expect is_allowed("ines", db => change_cost(edit db, id)) == (id == "draft")
+  expect is_allowed("ines", db => rank_by_method(edit db, id)) == (id == "draft")
+}
+
+fn rank_by_method(edit db: State, id: Str) {
+  _ = db.exercises.update(id, row => { row.ranking = :method })
 }
 
 fn change_cost(edit db: State, id: Str) {

@@ -1,5 +1,6 @@
 hgroup { margin-top: 1rem }
 .about { display: grid; grid-template-columns: 2fr 3fr; gap: 1rem }
+.hint { align-self: end }
 .drawing { min-width: 0 }
 
 .template {

@@ -2,6 +2,7 @@
 import editing { Draft }
 import icons { Icon }
 import extra/sortable { Sortable }
+import ../../share/exercise { Ranking }
 import ../../share/line { Kind, Point, Points, max_points }
 import ../../src/authoring { Design }
 import ./diagram { Diagram, Skyline, StretchButton }
@@ -41,6 +42,7 @@ pub view DesignFields(edit design: Draft<Design>) {
       value={edit @design.report}
       placeholder="What the customer said"
     />
+    <RankingField ranking={edit @design.ranking}/>
   </div>
   <hgroup>
     <h2>"Test points"</h2>
@@ -85,6 +87,18 @@ fn sketch(point: Draft<Point>) -> Point {
     kind: point.kind.value() else :pole,
     minutes: point.minutes.value() else 1,
   }
+}
+
+view RankingField(edit ranking: Draft<Ranking>) {
+  <label>
+    "Ranked by"
+    <select value={edit @ranking}>
+      for choice in Ranking.all key choice { <option value={choice.name}>{choice.label}</option> }
+    </select>
+  </label>
+  <small class="muted hint">
+    "Method ranks trainees by the minutes that their choices lose against the best ones, so luck plays no part."
+  </small>
 }
 
 view Templates(on.choose: Points) {

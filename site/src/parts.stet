@@ -1,11 +1,15 @@
 // Small views that several screens share.
 import icons { Icon }
-import ../../share/exercise { Outcome, Stage }
+import ../../share/exercise { Outcome, Ranking, Stage }
 
 pub view StageBadge(stage: Stage) {
   <span class="badge" class.primary={stage == :open} class.warning={stage == :draft}>
     {stage.label}
   </span>
+}
+
+pub view RankingBadge(ranking: Ranking) {
+  <span class="badge ranking">"Ranked by {ranking.label.lower_ascii()}"</span>
 }
 
 pub view OutcomeBadge(outcome: Outcome) {

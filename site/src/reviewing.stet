@@ -3,7 +3,7 @@ import ../../src/reviews { Review }
 import ./addresses { Address }
 import ./diagram { Diagram }
 import ./narrowing { Legend, Narrowing }
-import ./parts { Stat, color_of }
+import ./parts { RankingBadge, Stat, color_of }
 import ./wording { between, letter, letters }
 
 pub view Reviewing(review: Review, subtitle: Str, email: Text? = none, children: view()) {
@@ -18,6 +18,7 @@ pub view Reviewing(review: Review, subtitle: Str, email: Text? = none, children:
       <h1>{review.title}</h1>
       <p>{subtitle}</p>
       if email is some(address) { <p><Address email={address}/></p> }
+      <RankingBadge ranking={review.ranking}/>
     </hgroup>
     children()
   </header>

@@ -7,7 +7,7 @@ import ../../src/authoring { Authored }
 import ../../src/results { Results }
 import ./comparison { Comparison }
 import ./diagram { Diagram }
-import ./parts { FaultReport, StageBadge }
+import ./parts { FaultReport, RankingBadge, StageBadge }
 import ./wording { between, letter }
 
 pub view Teaching(authored: Authored, results: Results) {
@@ -20,6 +20,7 @@ pub view Teaching(authored: Authored, results: Results) {
       <p>
         "The break is in stretch {letter(@design.broken)}, {between(@design.points, @design.broken)}."
       </p>
+      <RankingBadge ranking={@design.ranking}/>
     </hgroup>
     <Buttons authored={authored} has_work={not results.scores.is_empty()}/>
   </header>
@@ -45,7 +46,7 @@ view Buttons(authored: Authored, has_work: Bool) {
   live decision = calls.deciding_on(authored)
 
   fn open() {
-    var detail = "After that, its line, its costs and its break can't be changed."
+    var detail = "After that, its line, its costs, its break and its ranking can't be changed."
     known_from = await Server.authoring.known_from(authored.id)
     if known_from is some(title) {
       detail += " Trainees may already know this break from {title}."

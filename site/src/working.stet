@@ -1,10 +1,11 @@
 // Where a trainee looks for the break. It shows their readings, and leaves the reasoning to them.
 import icons { Icon }
 import widgets/dialog
+import ../../share/exercise { Ranking }
 import ../../src/exercises { Job }
 import ../../src/fieldwork
 import ./diagram { Diagram, StretchButton }
-import ./parts { FaultReport }
+import ./parts { FaultReport, RankingBadge }
 import ./wording { between, letter, heard }
 
 pub view Working(job: Job) {
@@ -23,7 +24,8 @@ pub view Working(job: Job) {
   <header>
     <hgroup>
       <h1>{job.title}</h1>
-      <p>"One stretch of this line is broken. Find it in as few minutes as you can."</p>
+      <p>"One stretch of this line is broken. {goal(job.ranking)}"</p>
+      <RankingBadge ranking={job.ranking}/>
     </hgroup>
   </header>
   <FaultReport report={job.report}/>
@@ -53,6 +55,11 @@ pub view Working(job: Job) {
     <FieldLog job={job}/>
     <Diagnosis job={job} chosen={@chosen}/>
   </div>
+}
+
+table goal(ranking: Ranking) -> Str {
+  :minutes_spent => "Find it in as few minutes as you can."
+  :method        => "Choose the tests that find it quickest on average. Your choices count, and not your luck."
 }
 
 view FieldLog(job: Job) {
