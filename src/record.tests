@@ -1,11 +1,13 @@
 // The proofs say nothing about a call that panics, or about the way from a request to an export. So
 // this plays made-up lessons on the real server, beside a plain model that shares no code with it.
 import server/scenarios { TestClient }
+import ../share/exercise { Ranking, Tenths }
 import ../share/line { points_costing }
 import ./account { signed_in }
 import ./authoring { Design, mill_lane, opened }
 import ./exercises
 import ./fieldwork
+import ./losses { model_judgment }
 import ./main { play }
 import ./people { invited }
 import ./standings
@@ -30,8 +32,11 @@ type Moves = List<Move> where 6 <= it.size <= 14
 // One trainee's work on one exercise.
 data Sheet {
   broken: Int,
+  ranking: Ranking,
   possible: List<Int> = [0, 1, 2, 3],
   tested: List<Int> = [],
+  judged: List<(Tenths, Int?)> = [],  // each test's loss and best point
+  lost: Tenths = 0,
   minutes: Int = 0,
   wasted_minutes: Int = 0,
   outcome: Outcome = :not_started,
@@ -57,6 +62,9 @@ fn Pupil.listen(edit self, id: Str, which: Which, point: Size) {
   expect status == 200
   left = sheet.possible.filter(stretch => (stretch > point) == (sheet.broken > point))
   if left == sheet.possible { sheet.wasted_minutes += costs[point] }
+  (lost, best) = model_judgment(costs, sheet.possible, point)
+  sheet.judged.push((lost, best))
+  sheet.lost += lost
   sheet.minutes += costs[point]
   sheet.tested.push(point)
   sheet.possible = left
@@ -82,14 +90,17 @@ fn Pupil.diagnose(edit self, id: Str, which: Which, stretch: Size) {
   }
 }
 
-test "the server agrees with a plain model of a lesson" (breaks: (Stretch, Stretch), moves: Moves)
-    with scenarios {
+test "the server agrees with a plain model of a lesson" (
+  first: (Stretch, Ranking),
+  second: (Stretch, Ranking),
+  moves: Moves,
+) with scenarios {
   set_time_limit(2m)
   play(() => {
     admin = signed_in("admin")
-    blank = [breaks.0, breaks.1].map(broken => Sheet { broken })
+    blank = [first, second].map(((broken, ranking)) => Sheet { broken, ranking })
     ids = blank.map(sheet => opened(admin, Design {
-      ..mill_lane(broken: sheet.broken),
+      ..mill_lane(broken: sheet.broken, ranking: sheet.ranking),
       points: points_costing(costs),
     }))
 
@@ -148,6 +159,9 @@ fn expect_own_screens(pupil: Pupil, ids: [Text]) {
       :reviewing(review) => {
         expect sheet.is_over and review.outcome == sheet.outcome
         expect review.steps.map(it => it.point) == sheet.tested
+        expect review.judgments.map(it => (it.lost, it.best.map(point => Int(point))))
+          == sheet.judged
+        expect review.lost == sheet.lost
         expect sheet.possible.first() == review.left.first
           and sheet.possible.last() == review.left.last
       }
@@ -156,19 +170,29 @@ fn expect_own_screens(pupil: Pupil, ids: [Text]) {
   }
 }
 
+fn Sheet.ranked_by(self) -> Tenths {
+  if @ranking == :method { @lost } else { Tenths(@minutes) }
+}
+
 fn expect_comparison(admin: TestClient, pupils: [Pupil], id: Str, which: Which) {
   :teaching(_, found) = admin.send(Server.exercises.show(id)) else panic("an admin teaches")
   begun = pupils.map(it => it.sheets[which]).filter(it => it.outcome != :not_started)
-  times = begun.filter(it => it.outcome == :full).map(it => it.minutes).sorted()
+  times = begun.filter(it => it.outcome == :full).map(it => it.ranked_by()).sorted()
   expect found.scores.size == begun.size
   for score in found.scores {
     sheet = named(pupils, score.name).sheets[which]
-    expect (score.outcome, score.minutes, score.wasted_minutes)
-      == (sheet.outcome, sheet.minutes, sheet.wasted_minutes)
+    expect (score.outcome, score.minutes, score.wasted_minutes, score.lost)
+      == (sheet.outcome, sheet.minutes, sheet.wasted_minutes, sheet.lost)
     expect score.place
-      == if sheet.outcome == :full { times.find(sheet.minutes).map(i => Int(i) + 1) } else { none }
+      == if sheet.outcome == :full {
+        times.find(sheet.ranked_by()).map(i => Int(i) + 1)
+      } else {
+        none
+      }
   }
 
+  in_order = found.scores.map(score => named(pupils, score.name).sheets[which])
+  expect in_order == in_order.sorted_by(sheet => (Int(sheet.outcome), sheet.ranked_by()))
   expect found.times_tested
     == List.filled_by(costs.size, point => Int(begun.count(it => it.tested.has(point))))
   card = admin.send(Server.exercises.list()).first_where(it => it.id == id)

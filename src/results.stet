@@ -2,9 +2,10 @@
 import calls
 import fields
 import server/backend { Staff, User }
-import ../share/exercise { Outcome }
+import ../share/exercise { Outcome, Ranking, Tenths }
 import ./access
 import ./account
+import ./losses
 import ./par
 import ./record
 import ./reviews { Review }
@@ -20,6 +21,7 @@ pub data Score {
   tests: Int,
   minutes: Int,
   wasted_minutes: Int,
+  lost: Tenths,
 }
 
 pub Score is fields.Fields
@@ -36,7 +38,12 @@ pub spec fn Score.is_of(self, db: State, id: Text) -> Bool {
 }
 
 // `scores` has those who have started, best first. `times_tested` has a count for each point.
-pub data Results { scores: List<Score>, times_tested: List<Int>, par_minutes: Int }
+pub data Results {
+  ranking: Ranking,
+  scores: List<Score>,
+  times_tested: List<Int>,
+  par_minutes: Int,
+}
 
 // Whether everyone who has started this exercise has one score, which is true and fairly placed.
 pub spec fn Results.are_of(self, db: State, id: Text) -> Bool {
@@ -45,36 +52,49 @@ pub spec fn Results.are_of(self, db: State, id: Text) -> Bool {
       @scores.count(score => score.trainee_id == trainee_id)
         == Int(record.has_started(db, id, trainee_id))
     }
-    and are_placed(@scores)
-    and are_best_first(@scores)
+    and db.exercises.row(id)?.ranking == @ranking
+    and are_placed(@scores, @ranking)
+    and are_best_first(@scores, @ranking)
     and @par_minutes == record.par_minutes(db, id)
 }
 
-// Only full credit has a place, which is 1 more than the number of quicker full credits.
-spec fn are_placed(scores: [Score]) -> Bool {
+spec fn Score.beats(self, other: Score, ranking: Ranking) -> Bool {
+  if ranking == :method { @lost < other.lost } else { @minutes < other.minutes }
+}
+
+// Only full credit has a place, which is 1 more than the number of full credits that beat it.
+spec fn are_placed(scores: [Score], ranking: Ranking) -> Bool {
   every score in scores {
-    quicker = scores.count(other => other.outcome == :full and other.minutes < score.minutes)
+    ahead = scores.count(other => other.outcome == :full and other.beats(score, ranking))
     match score.place {
-      some(place) => score.outcome == :full and place == quicker + 1
+      some(place) => score.outcome == :full and place == ahead + 1
       none => score.outcome != :full
     }
   }
 }
 
-// From the best outcome to the worst, and then from the fewest minutes to the most.
-spec fn are_best_first(scores: [Score]) -> Bool {
+// From the best outcome to the worst, and then from the fewest minutes, spent or lost, to the most.
+spec fn are_best_first(scores: [Score], ranking: Ranking) -> Bool {
   every i in 1..scores.size {
     (above, below) = (scores[i - 1], scores[i])
     Int(above.outcome) < Int(below.outcome)
-      or (above.outcome == below.outcome and above.minutes <= below.minutes)
+      or (above.outcome == below.outcome and not below.beats(above, ranking))
   }
 }
 
 // Nobody is placed ahead of someone who was as quick, or level with someone who was quicker.
 pub proof fn places_follow_minutes(scores: [Score], one: Score, other: Score) {
-  require are_placed(scores) and scores.has(one) and scores.has(other)
+  require are_placed(scores, :minutes_spent) and scores.has(one) and scores.has(other)
   claim if one.place is some(place) and other.place is some(other_place) {
     (place < other_place) == (one.minutes < other.minutes)
+  }
+}
+
+// Under Method the same goes for their losses, whatever they spent.
+pub proof fn places_follow_losses(scores: [Score], one: Score, other: Score) {
+  require are_placed(scores, :method) and scores.has(one) and scores.has(other)
+  claim if one.place is some(place) and other.place is some(other_place) {
+    (place < other_place) == (one.lost < other.lost)
   }
 }
 
@@ -84,6 +104,7 @@ pub fn of_exercise(db: State, user: User, id: Str) -> Results {
   saved = access.exercise(db, user, id)
   attempts = access.attempts(db, user, id)
   broken = access.broken_stretch(db, user, id) else panic("an instructor sees every break")
+  plan = par.best_plan(saved.points)
   var scores = List<Score>(), times_tested = List.filled(saved.points.size, 0)
   for done, (trainee_id, attempt) in attempts {
     invariant every score in scores { score.is_of(db, id) }
@@ -95,16 +116,22 @@ pub fn of_exercise(db: State, user: User, id: Str) -> Results {
       steps.spent(saved.points, attempt.readings)
     name = account.name_of(db, trainee_id)
     outcome = reviews.outcome(saved, attempt, broken)
-    scores.push(Score { trainee_id, name, outcome, tests, minutes, wasted_minutes })
+    lost = losses.total(losses.of_search(plan, attempt.readings))
+    scores.push(Score { trainee_id, name, outcome, tests, minutes, wasted_minutes, lost })
     for reading in attempt.readings { times_tested[reading.point] += 1 }
   }
 
-  par_minutes = par.best_plan(saved.points).minutes(broken)
-  Results { scores: ranked(scores), times_tested, par_minutes }
+  ranking = saved.ranking
+  Results {
+    ranking,
+    scores: ranked(scores, ranking),
+    times_tested,
+    par_minutes: plan.minutes(broken),
+  }
 }
 
-fn ranked(scores: [Score]) -> List<Score> {
-  claim are_placed(result) and are_best_first(result)
+fn ranked(scores: [Score], ranking: Ranking) -> List<Score> {
+  claim are_placed(result, ranking) and are_best_first(result, ranking)
 
   // Ranking changes nothing else, and loses nobody.
   claim every score in result {
@@ -117,14 +144,24 @@ fn ranked(scores: [Score]) -> List<Score> {
   }
 
   scores
-    .map(score => Score { ..score, place: place_of(score, scores) })
-    .sorted_by(score => (Int(score.outcome), score.minutes, score.name[..]))
+    .map(score => Score { ..score, place: place_of(score, scores, ranking) })
+    .sorted_by(score => (Int(score.outcome), score.measure(ranking), score.name[..]))
 }
 
 // Those who tie share a place.
-fn place_of(score: Score, scores: [Score]) -> Int? {
+fn place_of(score: Score, scores: [Score], ranking: Ranking) -> Int? {
   if score.outcome != :full { return none }
-  1 + scores.count(other => other.outcome == :full and other.minutes < score.minutes)
+  1 + scores.count(
+    other => other.outcome == :full and other.measure(ranking) < score.measure(ranking)
+  )
+}
+
+// Less is better.
+fn Score.measure(self, ranking: Ranking) -> Int {
+  match ranking {
+    :minutes_spent => @minutes
+    :method => @lost.units
+  }
 }
 
 pub data TraineeReview { name: Text, review: Review }

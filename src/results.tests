@@ -1,14 +1,16 @@
 import test_tabs { BrowserTab, css }
 import server/scenarios { TestClient, anonymous, as_user, becomes_true, checkpoint }
+import ../share/line { points_costing }
 import ./account { joined, mailed_code, signed_in }
-import ./authoring { as_it_is, mill_lane, opened }
+import ./authoring { Design, as_it_is, mill_lane, opened }
 import ./fieldwork { work }
 import ./main { play }
 import ./people { id_of, invited }
+import ./exercises
 
-pub fn table_rows(tab: BrowserTab) -> List<Text> {
-  List.filled_by(tab.count(css("tbody tr")), i => {
-    tab.texts(css("tbody tr:nth-child({i + 1}) > *"))
+pub fn table_rows(tab: BrowserTab, within: Str = "main") -> List<Text> {
+  List.filled_by(tab.count(css("{within} tbody tr")), i => {
+    tab.texts(css("{within} tbody tr:nth-child({i + 1}) > *"))
       .filter(cell => not cell.is_empty())
       .join(" | ")
   })
@@ -27,13 +29,13 @@ test "the quickest full credit comes first, ahead of any quicker guess" with sce
     work(joined("gus"), opened(ines, mill_lane()), [1])
 
     tab = ines.open_tab("/exercises/{id}")
-    expect table_rows(tab) == [
-      "cy cy@example.com | 1 | Full credit | 2 | 0 min | 34 min",
-      "di di@example.com | 1 | Full credit | 2 | 0 min | 34 min",
-      "ann ann@example.com | 3 | Full credit | 3 | 16 min | 50 min",
-      "bo bo@example.com | Lucky guess | 0 | 0 min | 0 min",
-      "ed ed@example.com | Wrong stretch | 1 | 0 min | 2 min",
-      "flo flo@example.com | Still working | 1 | 0 min | 4 min",
+    expect table_rows(tab, within: "#comparison") == [
+      "cy cy@example.com | 1 | Full credit | 2 | 0 min | 34 min | 18.4 min",
+      "di di@example.com | 1 | Full credit | 2 | 0 min | 34 min | 13.0 min",
+      "ann ann@example.com | 3 | Full credit | 3 | 16 min | 50 min | 29.0 min",
+      "bo bo@example.com | Lucky guess | 0 | 0 min | 0 min | 0.0 min",
+      "ed ed@example.com | Wrong stretch | 1 | 0 min | 2 min | 0.0 min",
+      "flo flo@example.com | Still working | 1 | 0 min | 4 min | 1.0 min",
     ]
     expect tab.texts(css(".stats dd:not(.muted)")) == ["3", "34 min", "39 min", "42 min"]
     expect tab.is_visible("of 6 who started")
@@ -75,6 +77,84 @@ test "a trainee can't open an instructor's review, even of their own search" wit
   })
 }
 
+// ## Ranking by method
+
+// Six trainees work on Mill Lane. Returns Ann and Bob.
+pub fn work_as_a_class(id: Str) -> (TestClient, TestClient) {
+  (ann, bob) = (joined("ann"), joined("bob"))
+  work(ann, id, [3, 1, 2], named: 3)
+  work(bob, id, [3, 2], named: 3)
+  work(joined("cy"), id, [3, 0, 1, 2], named: 3)
+  work(joined("di"), id, [2, 0, 3, 4], named: 3)
+  work(joined("ed"), id, [2], named: 3)
+  work(joined("flo"), id, [0], named: 1)
+  (ann, bob)
+}
+
+test "under Method, places go by minutes lost, and equal losses share one"
+    with scenarios, test_tabs {
+  play(() => {
+    (ines, gus) = (signed_in("admin"), joined("gus"))
+    id = opened(ines, mill_lane(ranking: :method))
+    _ = work_as_a_class(id)
+    work(gus, id, [2])
+    ines.send(Server.authoring.close(id))
+    expect table_rows(ines.open_tab("/exercises/{id}"), within: "#comparison") == [
+      "ann ann@example.com | 1 | Full credit | 3 | 0 min | 42 min | 0.0 min",
+      "cy cy@example.com | 1 | Full credit | 4 | 0 min | 46 min | 0.0 min",
+      "bob bob@example.com | 3 | Full credit | 2 | 0 min | 34 min | 13.0 min",
+      "di di@example.com | 4 | Full credit | 4 | 20 min | 54 min | 38.4 min",
+      "ed ed@example.com | Lucky guess | 1 | 0 min | 32 min | 18.4 min",
+      "flo flo@example.com | Wrong stretch | 1 | 0 min | 4 min | 1.0 min",
+      "gus gus@example.com | Unfinished | 1 | 0 min | 32 min | 18.4 min",
+    ]
+  })
+}
+
+fn placings(instructor: TestClient, id: Str) -> List<(Text, Int?, Tenths)> {
+  :teaching(_, found) = instructor.send(Server.exercises.show(id)) else panic("they teach")
+  found.scores.map(it => (copy it.name, it.place, it.lost))
+}
+
+test "the same work has the same losses under Minutes spent, and other places" with scenarios {
+  play(() => {
+    ines = signed_in("admin")
+    id = opened(ines, mill_lane())
+    _ = work_as_a_class(id)
+    expect placings(ines, id) == [
+      ("bob", 1, 13.0), ("ann", 2, 0.0), ("cy", 3, 0.0), ("di", 4, 38.4), ("ed", none, 18.4),
+      ("flo", none, 1.0),
+    ]
+  })
+}
+
+test "under Method, the best plan comes first wherever the break is, though luck is quicker"
+    with scenarios {
+  play(() => {
+    (ines, ann, zoe) = (signed_in("admin"), joined("ann"), joined("zoe"))
+    broken: Size = each(0..=7)
+    town_street = Design {
+      ..mill_lane(broken: broken, ranking: :method),
+      points: points_costing([20, 10, 45, 60, 12, 8, 25]),
+    }
+
+    id = opened(ines, town_street)
+
+    // Ann goes straight to the break, and Zoe follows par.
+    either_side =
+      List.filled_by(7, point => Size(point)).filter(it => it == broken or it + 1 == broken)
+    work(ann, id, either_side, named: broken)
+    work(
+      zoe,
+      id,
+      par.best_plan(town_street.points).route(broken).map(it => Size(it.point)),
+      named: broken,
+    )
+    expect placings(ines, id).has(("zoe", 1, 0.0))
+    expect placings(ines, id).all(((_, place, lost)) => (place == 1) == (lost == 0))
+  })
+}
+
 // ## Namesakes
 
 // Joins as Ann Lee, from this mailbox at example.com.
@@ -110,9 +190,9 @@ test "instructors tell namesakes apart by their addresses, and trainees are sent
     }
 
     tab = invited("omar", :instructor).0.open_tab("/exercises/{id}")
-    expect table_rows(tab) == [
-      "Ann Lee ann@example.com | 1 | Full credit | 2 | 0 min | 34 min",
-      "Ann Lee lee@example.com | Wrong stretch | 0 | 0 min | 0 min",
+    expect table_rows(tab, within: "#comparison") == [
+      "Ann Lee ann@example.com | 1 | Full credit | 2 | 0 min | 34 min | 13.0 min",
+      "Ann Lee lee@example.com | Wrong stretch | 0 | 0 min | 0 min | 0.0 min",
     ]
     for (email, outcome) in [
       ("ann@example.com", "Full credit"), ("lee@example.com", "Wrong stretch"),

@@ -1,3 +1,4 @@
+.deciding { font-weight: bold }
 .useful { background: var(--primary) }
 .wasted { background: var(--waste) }
 .par { width: 2px; background: var(--foreground); box-shadow: 0 0 0 1px var(--background) }

@@ -1,4 +1,4 @@
-// The minutes that each trainee spent on an exercise, side by side.
+// The minutes that each trainee spent and lost on an exercise, side by side.
 import extra/data_table { column }
 import ../../src/people
 import ../../src/results { Results, Score }
@@ -15,15 +15,16 @@ pub view Comparison(id: Str, results: Results) {
     column("tests", "Tests"),
     column("wasted_minutes", "Told nothing new"),
     column("minutes", "Time spent"),
+    column("lost", "Minutes lost"),
     column("bar", "Against par", cell_class: "wide-only", has_data: false),
   ]
   live table = data_table.table(results.scores, score => score.trainee_id, @columns)
   live longest = max(results.par_minutes, results.scores.map(score => score.minutes).max() else 0)
 
   <Summary results={results}/>
-  <section>
+  <section id="comparison">
     <header>
-      <hgroup><h2>"Minutes spent"</h2><p>"Choose a trainee to see their search."</p></hgroup>
+      <hgroup><h2>{results.ranking.label}</h2><p>"Choose a trainee to see their search."</p></hgroup>
       <small class="legend muted wide-only" aria-hidden="true">
         <i class="useful"></i>"Narrowed the search"
         <i class="wasted"></i>"Told nothing new"
@@ -32,7 +33,7 @@ pub view Comparison(id: Str, results: Results) {
     </header>
     <data_table.Table
       table={@table}
-      label="Minutes spent"
+      label={results.ranking.label}
       empty="Nobody has started yet. Their tests will show here as they make them."
     >
       view cell(score, field) {
@@ -43,7 +44,8 @@ pub view Comparison(id: Str, results: Results) {
           }
           "outcome" => <OutcomeBadge outcome={score.outcome}/>
           "wasted_minutes" => "{score.wasted_minutes} min"
-          "minutes" => <b>"{score.minutes} min"</b>
+          "minutes" => <span class.deciding={results.ranking == :minutes_spent}>"{score.minutes} min"</span>
+          "lost" => <span class.deciding={results.ranking == :method}>"{score.lost} min"</span>
           "bar" => <Bar score={score} par={results.par_minutes} longest={@longest}/>
           else => "{@table.cell_text(score, field)}"
         }
