@@ -211,7 +211,12 @@ fn expect_standings(admin: TestClient, pupils: [Pupil]) {
 
     // The best plan tests the middle point and then one end, so par is always 12 minutes.
     expect (row.over_par else 0) == solved.sum(it => it.minutes - 12)
+    behind =
+      solved.sum(it => if it.ranking == :method { it.lost.units } else { 10 * (it.minutes - 12) })
+    expect row.behind_plan == if solved.is_empty() { none } else { some(Tenths.units(behind)) }
   }
+
+  expect rows == rows.sorted_by(row => (-row.full_credits, row.behind_plan else 0))
 }
 
 fn named(pupils: [Pupil], name: Str) -> Pupil {

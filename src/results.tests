@@ -204,7 +204,7 @@ test "instructors tell namesakes apart by their addresses, and trainees are sent
 
     tab.click("Standings")
     expect table_rows(tab) == [
-      "Ann Lee ann@example.com | 1 | 1 | 0 min | 34 min | 8 min under",
+      "Ann Lee ann@example.com | 1 | 1 | 0 min | 34 min | 8 min under | -8.0 min",
       "Ann Lee lee@example.com | 1 | 0 | 0 min",
     ]
     tab.type(css("input[type=search]"), "lee@")

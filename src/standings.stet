@@ -1,13 +1,14 @@
 // How each trainee has done over all of the exercises.
 import fields
 import server/backend { Staff, User }
+import ../share/exercise { Ranking, Tenths }
 import ./access
 import ./record { Share, share }
 import ./results { Score }
 import ./state { Exercise, State }
 
-// `minutes` and `over_par` cover just the exercises that earned full credit, so that a quick guess
-// can't flatter anyone. They're none if there are no such exercises.
+// `minutes`, `over_par` and `behind_plan` cover just the exercises that earned full credit, so that
+// a quick guess can't flatter anyone. They're none if there are no such exercises.
 pub data Standing {
   key trainee_id: Text,
   name: Text,
@@ -16,6 +17,7 @@ pub data Standing {
   wasted_minutes: Int = 0,
   minutes: Int? = none,
   over_par: Int? = none,
+  behind_plan: Tenths? = none,
 }
 
 pub Standing is fields.Fields
@@ -36,7 +38,7 @@ spec fn Standing.is_named_by(self, db: State) -> Bool {
   @name == (db.names.row(@trainee_id) else "")
 }
 
-// Those with the most full credits come first, and then the quickest against par.
+// Those with the most full credits come first, and then those who are least behind the plan.
 export query list(staff: Staff, db: State) -> List<Standing> {
   claim if succeeds {
     every standing in result {
@@ -62,7 +64,7 @@ export query list(staff: Staff, db: State) -> List<Standing> {
       (above, below) = (result[i - 1], result[i])
       above.full_credits > below.full_credits
         or (above.full_credits == below.full_credits
-          and (above.over_par else 0) <= (below.over_par else 0))
+          and (above.behind_plan else 0) <= (below.behind_plan else 0))
     }
   }
 
@@ -86,7 +88,7 @@ export query list(staff: Staff, db: State) -> List<Standing> {
     comes_once(standings.values(), who)
   }
 
-  standings.values().sorted_by(it => (-it.full_credits, it.over_par else 0, it.name[..]))
+  standings.values().sorted_by(it => (-it.full_credits, it.behind_plan else 0, it.name[..]))
 }
 
 fn add_exercise(edit standings: Map<Text, Standing>, db: State, user: User, id: Str) {
@@ -117,17 +119,23 @@ fn add_exercise(edit standings: Map<Text, Standing>, db: State, user: User, id: 
     }
 
     blank = Standing { trainee_id: score.trainee_id, name: score.name }
-    standings.get_or_insert(score.trainee_id, blank).add(score, found.par_minutes)
+    standings.get_or_insert(score.trainee_id, blank).add(score, found.par_minutes, found.ranking)
   }
 }
 
-fn Standing.add(edit self, score: Score, par_minutes: Int) {
+fn Standing.add(edit self, score: Score, par_minutes: Int, ranking: Ranking) {
   @started += 1
   @wasted_minutes += score.wasted_minutes
   if score.outcome != :full { return }
   @full_credits += 1
   @minutes = (@minutes else 0) + score.minutes
   @over_par = (@over_par else 0) + score.minutes - par_minutes
+  behind = match ranking {
+    :minutes_spent => Tenths(score.minutes - par_minutes)
+    :method => score.lost
+  }
+
+  @behind_plan = (@behind_plan else 0) + behind
 }
 
 // ## For the proofs

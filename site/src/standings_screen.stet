@@ -23,6 +23,7 @@ view StandingsScreen() at "/standings" in Shell {
     column("standing.wasted_minutes", "Told nothing new"),
     column("standing.minutes", "Time spent"),
     column("standing.over_par", "Against par"),
+    column("standing.behind_plan", "Behind the plan"),
   ]
   live table = data_table.table(@rows, row => row.standing.trainee_id, @columns)
 
@@ -30,7 +31,9 @@ view StandingsScreen() at "/standings" in Shell {
   <main class="flow">
     <hgroup>
       <h1>"Standings"</h1>
-      <p>"Time spent and par count only the exercises that earned full credit."</p>
+      <p>
+        "Time spent, par and Behind the plan count only the exercises that earned full credit. Behind the plan adds minutes lost on Method exercises and minutes against par on the others, and orders those with the same number of full credits."
+      </p>
     </hgroup>
     <DataTable table={@table} label="Standings" empty="Nobody has started an exercise yet.">
       view cell(row, field) {
@@ -44,6 +47,7 @@ view StandingsScreen() at "/standings" in Shell {
           "standing.over_par" => if row.standing.over_par is some(over) {
             <span class="badge" class.success={over <= 0}>{against_par(over)}</span>
           }
+          "standing.behind_plan" => if row.standing.behind_plan is some(behind) { <b>"{behind} min"</b> }
           else => "{@table.cell_text(row, field)}"
         }
       }
