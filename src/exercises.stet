@@ -4,6 +4,7 @@ import ../share/exercise { Outcome, Ranking, Stage }
 import ../share/line { Point }
 import ./access
 import ./authoring { Authored }
+import ./debrief { CostlyChoice }
 import ./record
 import ./results { Results }
 import ./reviews { Review }
@@ -89,13 +90,16 @@ spec fn Job.is_of(self, db: State, id: Text, trainee_id: Text) -> Bool {
 }
 
 // An exercise has one address for everyone, so that an instructor can pass it on.
-pub type Showing = teaching(Authored, Results) | working(Job) | reviewing(Review)
+pub type Showing =
+  | teaching(Authored, Results, List<CostlyChoice>)
+  | working(Job)
+  | reviewing(Review)
 
 export query show(user: User, db: State, id: Text) -> Showing {
   claim succeeds == access.is_visible(db, user, id)
   claim if succeeds {
     match result {
-      :teaching(_, found) => found.are_of(db, id)
+      :teaching(_, found, _) => found.are_of(db, id)
       :working(job) => job.is_of(db, id, user.id)
       :reviewing(review) => review.is_of(db, id, user.id)
     }
@@ -109,7 +113,11 @@ export query show(user: User, db: State, id: Text) -> Showing {
   }
 
   if authoring.find(db, user, id) is some(authored) {
-    return :teaching(authored, results.of_exercise(db, user, id))
+    return :teaching(
+      authored,
+      results.of_exercise(db, user, id),
+      debrief.costliest_choices(db, user, id),
+    )
   }
 
   attempt = access.own_attempt(db, user, id)

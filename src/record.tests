@@ -7,7 +7,7 @@ import ./account { signed_in }
 import ./authoring { Design, mill_lane, opened }
 import ./exercises
 import ./fieldwork
-import ./losses { model_judgment }
+import ./losses { Judgment, model_judgment }
 import ./main { play }
 import ./people { invited }
 import ./standings
@@ -35,7 +35,8 @@ data Sheet {
   ranking: Ranking,
   possible: List<Int> = [0, 1, 2, 3],
   tested: List<Int> = [],
-  judged: List<(Tenths, Int?)> = [],  // each test's loss and best point
+  judged: List<(Tenths, Int?)> = [],    // each test's loss and best point
+  chosen: List<(Int, List<Int>)> = [],  // each test's point, and what was possible before it
   lost: Tenths = 0,
   minutes: Int = 0,
   wasted_minutes: Int = 0,
@@ -64,6 +65,7 @@ fn Pupil.listen(edit self, id: Str, which: Which, point: Size) {
   if left == sheet.possible { sheet.wasted_minutes += costs[point] }
   (lost, best) = model_judgment(costs, sheet.possible, point)
   sheet.judged.push((lost, best))
+  sheet.chosen.push((point, sheet.possible))
   sheet.lost += lost
   sheet.minutes += costs[point]
   sheet.tested.push(point)
@@ -114,7 +116,11 @@ test "the server agrees with a plain model of a lesson" (
       if not pupil.is_instructor { expect_own_screens(pupil, ids) }
     }
 
-    for which, id in ids { expect_comparison(admin, pupils, id, which) }
+    for which, id in ids {
+      expect_comparison(admin, pupils, id, which)
+      expect_costliest(admin, pupils.map(it => it.sheets[which]), id)
+    }
+
     expect_standings(admin, pupils)
   })
 }
@@ -165,7 +171,7 @@ fn expect_own_screens(pupil: Pupil, ids: [Text]) {
         expect sheet.possible.first() == review.left.first
           and sheet.possible.last() == review.left.last
       }
-      :teaching(_, _) => panic("a trainee was shown the instructors' screen")
+      :teaching(_, _, _) => panic("a trainee was shown the instructors' screen")
     }
   }
 }
@@ -175,7 +181,7 @@ fn Sheet.ranked_by(self) -> Tenths {
 }
 
 fn expect_comparison(admin: TestClient, pupils: [Pupil], id: Str, which: Which) {
-  :teaching(_, found) = admin.send(Server.exercises.show(id)) else panic("an admin teaches")
+  :teaching(_, found, _) = admin.send(Server.exercises.show(id)) else panic("an admin teaches")
   begun = pupils.map(it => it.sheets[which]).filter(it => it.outcome != :not_started)
   times = begun.filter(it => it.outcome == :full).map(it => it.ranked_by()).sorted()
   expect found.scores.size == begun.size
@@ -198,6 +204,31 @@ fn expect_comparison(admin: TestClient, pupils: [Pupil], id: Str, which: Which) 
   card = admin.send(Server.exercises.list()).first_where(it => it.id == id)
   expect card?.progress
     == :class(begun.size, begun.count(it => it.outcome is :full | :lucky | :wrong))
+}
+
+fn expect_costliest(admin: TestClient, sheets: [Sheet], id: Str) {
+  // Every choice that there could be, in the order that settles ties.
+  var costly = List<(Int, Int, Int, Int?, Int, Tenths)>()
+  for point in 0..costs.size {
+    for first in 0..=costs.size {
+      for last in first..=costs.size {
+        possible = List.filled_by(last - first + 1, offset => first + offset)
+        (lost, best) = model_judgment(costs, possible, point)
+        trainees = sheets.count(sheet => sheet.chosen.has((point, possible)))
+        if lost * trainees > 0 {
+          costly.push((point, first, last, best, trainees, lost * trainees))
+        }
+      }
+    }
+  }
+
+  costly.sort_by(it => -it.5)
+  costly.truncate(3)
+  :teaching(_, _, listed) = admin.send(Server.exercises.show(id)) else panic("an admin teaches")
+  expect costly == listed.map(it => {
+    Judgment { point, left, best, .. } = it.judgment
+    (Int(point), left.first, left.last, best.map(other => Int(other)), it.trainees, it.total)
+  })
 }
 
 fn expect_standings(admin: TestClient, pupils: [Pupil]) {

@@ -112,7 +112,7 @@ test "under Method, places go by minutes lost, and equal losses share one"
 }
 
 fn placings(instructor: TestClient, id: Str) -> List<(Text, Int?, Tenths)> {
-  :teaching(_, found) = instructor.send(Server.exercises.show(id)) else panic("they teach")
+  :teaching(_, found, _) = instructor.send(Server.exercises.show(id)) else panic("they teach")
   found.scores.map(it => (copy it.name, it.place, it.lost))
 }
 

@@ -12,7 +12,8 @@ import ./results
 import ./standings
 
 fn comparison(instructor: TestClient, id: Str) -> List<Text> {
-  :teaching(_, found) = instructor.send(Server.exercises.show(id)) else panic("they're a trainee")
+  :teaching(_, found, _) =
+    instructor.send(Server.exercises.show(id)) else panic("they're a trainee")
   found.scores.map(it => "{it.name}: {it.outcome.name}, {it.minutes} min, place {it.place else 0}")
 }
 

@@ -24,7 +24,9 @@ pub view Comparison(id: Str, results: Results) {
   <Summary results={results}/>
   <section id="comparison">
     <header>
-      <hgroup><h2>{results.ranking.label}</h2><p>"Choose a trainee to see their search."</p></hgroup>
+      <hgroup>
+        <h2>{results.ranking.label}</h2><p>"Choose a trainee to see their search."</p>
+      </hgroup>
       <small class="legend muted wide-only" aria-hidden="true">
         <i class="useful"></i>"Narrowed the search"
         <i class="wasted"></i>"Told nothing new"
@@ -44,7 +46,9 @@ pub view Comparison(id: Str, results: Results) {
           }
           "outcome" => <OutcomeBadge outcome={score.outcome}/>
           "wasted_minutes" => "{score.wasted_minutes} min"
-          "minutes" => <span class.deciding={results.ranking == :minutes_spent}>"{score.minutes} min"</span>
+          "minutes" => <span class.deciding={results.ranking == :minutes_spent}>
+            "{score.minutes} min"
+          </span>
           "lost" => <span class.deciding={results.ranking == :method}>"{score.lost} min"</span>
           "bar" => <Bar score={score} par={results.par_minutes} longest={@longest}/>
           else => "{@table.cell_text(score, field)}"

@@ -10,7 +10,11 @@ view ExerciseScreen(id: Text) at "/exercises/{id}" in Shell {
 
   <main class="flow">
     match @showing {
-      :teaching(authored, results) => <Teaching authored={authored} results={results}/>
+      :teaching(authored, results, costliest) => <Teaching
+        authored={authored}
+        results={results}
+        costliest={costliest}
+      />
       :working(job) => <Working job={job}/>
       :reviewing(review) => <Reviewing review={review} subtitle="Your review"/>
     }

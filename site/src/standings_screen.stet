@@ -47,7 +47,9 @@ view StandingsScreen() at "/standings" in Shell {
           "standing.over_par" => if row.standing.over_par is some(over) {
             <span class="badge" class.success={over <= 0}>{against_par(over)}</span>
           }
-          "standing.behind_plan" => if row.standing.behind_plan is some(behind) { <b>"{behind} min"</b> }
+          "standing.behind_plan" => if row.standing.behind_plan is some(behind) {
+            <b>"{behind} min"</b>
+          }
           else => "{@table.cell_text(row, field)}"
         }
       }

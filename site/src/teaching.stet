@@ -4,13 +4,15 @@ import icons { Icon }
 import router
 import widgets/dialog
 import ../../src/authoring { Authored }
+import ../../src/debrief { CostlyChoice }
 import ../../src/results { Results }
 import ./comparison { Comparison }
+import ./costliest { Costliest }
 import ./diagram { Diagram }
 import ./parts { FaultReport, RankingBadge, StageBadge }
 import ./wording { between, letter }
 
-pub view Teaching(authored: Authored, results: Results) {
+pub view Teaching(authored: Authored, results: Results, costliest: [CostlyChoice]) {
   live design = authored.design
 
   <title>{@design.title}</title>
@@ -39,6 +41,7 @@ pub view Teaching(authored: Authored, results: Results) {
     </p>
   } else {
     <Comparison id={authored.id} results={results}/>
+    <Costliest points={@design.points} choices={costliest}/>
   }
 }
 
