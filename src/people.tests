@@ -1,4 +1,4 @@
-import test_tabs { open_tab }
+import test_tabs { css, open_tab }
 import server/scenarios { TestClient, anonymous, checkpoint, kill, start, wait }
 import ./account { joined, mailed_code, signed_in }
 import ./authoring { mill_lane, opened }
@@ -111,5 +111,22 @@ test "People doesn't go on showing a choice that couldn't be saved" with scenari
     office.click("By invitation only")
     wait(1m)
     expect office.is_checked("Anyone may join") and not office.is_checked("By invitation only")
+  })
+}
+
+test "on a phone, each person's buttons are on one line under their name"
+    with scenarios, test_tabs {
+  play(() => {
+    admin = signed_in("admin")
+    admin.send(
+      Server.people.invite("Yan Featherstonehaugh", "yan@example.com", each(:trainee, :admin))
+    )
+    tab = admin.open_tab("/people")
+    tab.resize(390, 800)
+    name = tab.bounding_box(css("div:has(+ .buttons)"))
+    buttons = tab.bounding_boxes(css(".buttons button"))
+    expect buttons.size == 4 and (buttons[0].x - name.x).abs() < 10.0
+    expect buttons.all(it => it.y == buttons[0].y and it.y >= name.y + name.height)
+    expect not tab.overflows_horizontally(css("html, .buttons"))
   })
 }

@@ -79,7 +79,7 @@ view InviteForm(is_admin: Bool) {
 }
 
 view PersonRow(person: Person, is_admin: Bool) {
-  <li tabindex="-1">
+  <li class="person" tabindex="-1">
     <Avatar name={person.name}/>
     <div>
       {person.name}
@@ -89,32 +89,34 @@ view PersonRow(person: Person, is_admin: Bool) {
       </small>
     </div>
     if person.may_change {
-      for role in Role.all.filter(it => is_admin and it != person.role) key role {
+      <div class="buttons">
+        for role in Role.all.filter(it => is_admin and it != person.role) key role {
+          <button
+            class="ghost small"
+            aria-label="Make {person.email} {role.name}"
+            on.click={await Server.people.set_role(person.id, role)}
+          >
+            "Make {role.name}"
+          </button>
+        }
+        verb = if person.is_disabled { "Enable" } else { "Disable" }
         <button
           class="ghost small"
-          aria-label="Make {person.email} {role.name}"
-          on.click={await Server.people.set_role(person.id, role)}
+          aria-label="{verb} {person.email}"
+          on.click={await Server.people.set_disabled(person.id, not person.is_disabled)}
         >
-          "Make {role.name}"
+          {verb}
         </button>
-      }
-      verb = if person.is_disabled { "Enable" } else { "Disable" }
-      <button
-        class="ghost small"
-        aria-label="{verb} {person.email}"
-        on.click={await Server.people.set_disabled(person.id, not person.is_disabled)}
-      >
-        {verb}
-      </button>
-      if person.is_invited {
-        <button
-          class="ghost small"
-          aria-label="Delete {person.email}"
-          on.click={await Server.people.withdraw(person.id)}
-        >
-          "Delete"
-        </button>
-      }
+        if person.is_invited {
+          <button
+            class="ghost small"
+            aria-label="Delete {person.email}"
+            on.click={await Server.people.withdraw(person.id)}
+          >
+            "Delete"
+          </button>
+        }
+      </div>
     }
   </li>
 }
