@@ -34,3 +34,7 @@
 .sign-in-again::backdrop { background: var(--background) }
 fieldset[name=code] { display: contents }
 h1 { overflow-wrap: anywhere }
+
+/* Headings wrap, so that a table's last columns stay in sight in a middling window. */
+.flow thead :is(th, button) { white-space: normal }
+.flow thead button { height: auto; text-align: inherit }

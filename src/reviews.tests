@@ -183,3 +183,45 @@ test "an instructor sees a loss at once, and its trainee is sent none until thei
       and totals_shown(tab)[1] == "18.4 min"
   })
 }
+
+// ## On a small screen
+
+// Whether all that these select is inside the window, with nothing spilling out of it.
+fn fits(tab: BrowserTab, selectors: Str, width: F64) -> Bool {
+  tab.bounding_boxes(css(selectors)).all(box => box.x >= 0.0 and box.x + box.width <= width)
+    and not tab.overflows_horizontally(css("html, {selectors}"))
+}
+
+test "a walk along the longest line loses 49.9 minutes, and no figure is cut off on a phone"
+    with scenarios, test_tabs {
+  set_time_limit(2m)
+  play(() => {
+    var design = Design { ..mill_lane(broken: 18), points: points_costing(List.filled(20, 5)) }
+    if each(false, true) {
+      design.points[0].name = "W".repeat(30)
+      design.points[9].name = "M".repeat(30)
+    }
+
+    (ines, ann) = (signed_in("admin"), joined("ann"))
+    id = opened(ines, design)
+    work(ann, id, List.filled_by(19, point => point), named: 18)
+    tab = ann.open_tab("/exercises/{id}")
+    tab.resize(390, 800)
+    said = losses_shown(tab)
+    expect said[0] == "Lost 3.6 min: {design.points[9].name} was best"
+    expect said.size == 19 and said.find("Best choice") == 18
+    expect totals_shown(tab)[..2] == ["95 min", "49.9 min"]
+    expect fits(tab, "main > header, .stats dd, .words, .loss, .loss > *", 390.0)
+    expect tab.bounding_boxes(css(".cell")).all(box => box.x + box.width <= 390.0)
+
+    // Upright, the rows are cards. On its side, they're a table.
+    office = ines.open_tab("/")
+    for width in [390, 844] {
+      office.resize(width, 800)
+      for path in ["exercises/{id}", "standings"] {
+        office.visit("/{path}")
+        expect fits(office, "tbody tr > :not(:has(.bar))", F64(width))
+      }
+    }
+  })
+}

@@ -6,7 +6,7 @@
 .bar {
   position: relative;
   display: flex;
-  width: clamp(4rem, 100vw - 55rem, 22rem);
+  width: clamp(4rem, 100vw - 62rem, 16rem);
   height: 0.9rem;
   pointer-events: none;
 }

@@ -20,9 +20,9 @@ pub view Costliest(points: [Point], choices: [CostlyChoice]) {
   })
 
   live columns = [
-    column("point", "Point tested", sortable: false),
+    column("point", "Point tested", sortable: false, cell_class: "wrap"),
     column("left", "Stretches left", sortable: false),
-    column("better", "Best point", sortable: false),
+    column("better", "Best point", sortable: false, cell_class: "wrap"),
     column("trainees", "Trainees", sortable: false),
     column("total", "Total lost", sortable: false),
   ]

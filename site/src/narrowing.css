@@ -71,5 +71,5 @@ b { font-weight: 600 }
 @media (width <= 860px) {
   li { grid-template-columns: 1fr 1fr }
   .strip { grid-area: 2 / 1 / auto / -1 }
-  .words:last-child { text-align: end }
+  .strip + .words { text-align: end }
 }

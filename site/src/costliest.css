@@ -1,0 +1,1 @@
+#costliest :global(.wrap) { overflow-wrap: anywhere }
