@@ -131,6 +131,27 @@ test "every drawing opens with its break in sight, wherever that is" with scenar
   })
 }
 
+test "the page never scrolls down to the break" with scenarios, test_tabs {
+  set_time_limit(2m)
+  play(() => {
+    (ines, (ann, ann_id)) = (signed_in("admin"), invited("ann"))
+    (id, draft_id) =
+      (opened(ines, long_line(18)), ines.send(Server.authoring.create(long_line(18))))
+    work(ann, id, [0], named: 18)
+    for (client, path) in [
+      (ann, id),
+      (ines, id),
+      (ines, "{id}/trainees/{ann_id}"),
+      (ines, "{draft_id}/edit"),
+    ] {
+      tab = client.open_tab("/")
+      tab.resize(390, 800)
+      tab.visit("/exercises/{path}")
+      expect tab.bounding_box(css("h1")).y > 0.0 and tab.bounding_box(css(".broken")).y > 800.0
+    }
+  })
+}
+
 test "the editor opens on a break that hasn't been saved yet" with scenarios, test_tabs {
   set_time_limit(2m)
   play(() => {
