@@ -6,6 +6,8 @@ import ./exercises
 import ./fieldwork { work }
 import ./main { play, play_on }
 import ./people { invited }
+import ./results { table_rows }
+import ./reviews { losses_shown }
 
 // Every set of these points adds up to different minutes. Unless you say otherwise, the break is in
 // stretch D, between P3 and P4.
@@ -385,7 +387,7 @@ test "a trainee sees the ranking as they work, and in their review" with scenari
   })
 }
 
-// ## Lines that were saved when their names were allowed
+// ## Lines that an earlier release saved
 
 // Each has its stage's name as its id.
 fn add_old_lines(edit db: State) {
@@ -422,6 +424,35 @@ test "an old line whose names look alike can be copied, by renaming one" with sc
     expect tab.is_visible("The break is in stretch B, between Pole 7 and Pole 8.")
     expect ines.send(Server.exercises.list()).size == 4
   })
+}
+
+test "an exercise that was saved with no ranking goes by minutes spent, and shows losses"
+    with scenarios, test_tabs {
+  play_on(
+    db => {
+      db.exercises.put("old", Exercise {
+        title: "Mill Lane",
+        report: "",
+        points: mill_lane().points,
+        stage: :open,
+      })
+
+      db.breaks.put("old", Private("old", Size(3)))
+    },
+    () => {
+      (ann, bob) = (joined("ann"), joined("bob"))
+      work(ann, "old", [3, 1, 2], named: 3)
+      work(bob, "old", [3, 2], named: 3)
+      office = signed_in("admin").open_tab("/exercises/old")
+      expect office.is_visible("Ranked by minutes spent")
+      expect table_rows(office, within: "#comparison") == [
+        "bob bob@example.com | 1 | Full credit | 2 | 0 min | 34 min | 13.0 min",
+        "ann ann@example.com | 2 | Full credit | 3 | 0 min | 42 min | 0.0 min",
+      ]
+      expect losses_shown(bob.open_tab("/exercises/old"))
+        == ["Best choice", "Lost 13.0 min: P2 was best"]
+    },
+  )
 }
 
 // ## Work that hasn't been saved
