@@ -112,6 +112,9 @@ export query show(user: User, db: State, id: Text) -> Showing {
       == (record.work(db, id, user.id).named is not none or db.exercises.row(id)?.stage == :closed)
   }
 
+  // The comparison and the costliest choices are only for instructors.
+  claim if succeeds and result is :teaching(_, _, _) { user.role >= Role.instructor.rank() }
+
   if authoring.find(db, user, id) is some(authored) {
     return :teaching(
       authored,

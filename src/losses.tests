@@ -35,7 +35,7 @@ test "each loss is rounded up before they're added" {
   expect judged([6, 5], [0, 1], 2).map(it => (it.lost, it.best)) == [(0.4, 1), (0.0, 1)]
 
   walk = judged(List.filled(20, 5), List.filled_by(19, point => point), 18)
-  expect walk[0].lost == 3.6 and walk[0].best == 9 and total(walk) == 49.9
+  expect walk[0].lost == 3.6 and walk[0].best == 9 and walk.sum(it => it.lost.units) == 499
   expect walk.filter(it => it.lost == 0).map(it => it.point) == [18]
 }
 

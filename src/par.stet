@@ -1,6 +1,7 @@
 // Par is what the best plan spends on finding a break. That plan doesn't know where the break is,
 // and has the fewest minutes on average over every place where it could be. So luck can beat it.
 import ../share/line { Point }
+import ./record
 import ./search { Reading, Suspects }
 import ./steps { Step }
 
@@ -11,12 +12,30 @@ data Choice { point: Size, total: Int }
 type Choices = Map<Suspects, Choice>
 
 pub type Plan { pub readonly points: List<Point>, choices: Choices }
+  claim are_best(@points, @choices)
+
+spec fn are_best(points: [Point], choices: Choices) -> Bool {
+  every left, choice in choices {
+    0 <= left.first and left.last <= points.size and choice.is_best(points, left)
+  }
+}
+
+spec fn Choice.is_best(self, points: [Point], left: Suspects) -> Bool {
+  record.is_best_point(points, left, @point)
+    and @total == record.fewest(points, left.first, left.last)
+}
 
 // Short runs are planned first, since a test splits a run into two shorter ones.
 pub fn best_plan(points: [Point]) -> Plan {
+  claim result.points == points
+
   var choices: Choices = Map()
   for length in 1..=points.size {
+    invariant are_best(points, choices)
+
     for first in 0..=points.size - length {
+      invariant are_best(points, choices)
+
       left = Suspects { first, last: first + length }
       choices[left] = best_choice(points, choices, left)
     }
@@ -40,6 +59,9 @@ pub fn Plan.route(self, broken: Size) -> List<Step> {
 
 pub fn Plan.minutes(self, broken: Size) -> Int { steps.totals(@route(broken)).minutes }
 
+// Par for a line and its break, as record.stet's claims use it.
+pub fn minutes(points: [Point], broken: Size) -> Int { best_plan(points).minutes(broken) }
+
 // How many more minutes it takes to begin at this point than at the best one, added up over the
 // suspects.
 pub fn Plan.detour(self, left: Suspects, point: Size) -> Int {
@@ -48,6 +70,10 @@ pub fn Plan.detour(self, left: Suspects, point: Size) -> Int {
 
 // A tie goes to the point that's nearest the middle, since halving is the habit to learn.
 fn best_choice(points: [Point], choices: Choices, left: Suspects) -> Choice {
+  proved require are_best(points, choices)
+  claim result.is_best(points, left)
+
+  proof record.fewest_is_the_best_outlook(points, left)
   Suspects { first, last } = left
   offered = List.filled_by(last - first, offset => {
     point = first + offset
@@ -60,6 +86,9 @@ fn best_choice(points: [Point], choices: Choices, left: Suspects) -> Choice {
 
 // The minutes for this test and the best ones after it, added up over the suspects.
 fn outlook(points: [Point], choices: Choices, left: Suspects, point: Size) -> Int {
+  proved require are_best(points, choices)
+  claim result == record.outlook(points, left, point)
+
   Suspects { first, last } = left
   later = if first <= point < last {
     total_for(choices, first, point) + total_for(choices, point + 1, last)

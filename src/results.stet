@@ -35,6 +35,8 @@ pub spec fn Score.is_of(self, db: State, id: Text) -> Bool {
     and @tests == readings.size
     and @minutes == record.minutes(points, readings)
     and @wasted_minutes == record.wasted_minutes(points, readings)
+    and @lost.units == record.total_tenths_lost(points, readings)
+    and @lost >= 0
 }
 
 // `scores` has those who have started, best first. `times_tested` has a count for each point.
@@ -101,6 +103,14 @@ pub proof fn places_follow_losses(scores: [Score], one: Score, other: Score) {
 pub fn of_exercise(db: State, user: User, id: Str) -> Results {
   claim if succeeds { result.are_of(db, id) }
 
+  // Under Method, full credit from best choices alone takes first place, wherever the break is and
+  // however quick the others were.
+  claim if succeeds and result.ranking == :method {
+    every score in result.scores {
+      if score.outcome == :full and score.lost == 0 { score.place == 1 }
+    }
+  }
+
   saved = access.exercise(db, user, id)
   attempts = access.attempts(db, user, id)
   broken = access.broken_stretch(db, user, id) else panic("an instructor sees every break")
@@ -116,7 +126,7 @@ pub fn of_exercise(db: State, user: User, id: Str) -> Results {
       steps.spent(saved.points, attempt.readings)
     name = account.name_of(db, trainee_id)
     outcome = reviews.outcome(saved, attempt, broken)
-    lost = losses.total(losses.of_search(plan, attempt.readings))
+    lost = losses.total(plan, attempt.readings)
     scores.push(Score { trainee_id, name, outcome, tests, minutes, wasted_minutes, lost })
     for reading in attempt.readings { times_tested[reading.point] += 1 }
   }

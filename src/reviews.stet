@@ -40,6 +40,8 @@ pub spec fn Review.is_of(self, db: State, id: Text, trainee_id: Text) -> Bool {
     and @par_steps == par.best_plan(@points).route(actual)
     and @par_minutes == record.par_minutes(db, id)
     and @totals.are_of(@points, work.readings)
+    and losses.are_of(@judgments, @points, work.readings)
+    and @lost.units == record.total_tenths_lost(@points, work.readings)
 }
 
 // A review gives away the break, so this returns none while that's hidden from the user.
@@ -47,7 +49,6 @@ pub fn find(db: State, user: User, id: Str, attempt: Attempt) -> Review? {
   saved = access.exercise(db, user, id)
   broken = try access.broken_stretch(db, user, id)
   plan = par.best_plan(saved.points)
-  judgments = losses.of_search(plan, attempt.readings)
   par_steps = plan.route(broken)
   Review {
     title: saved.title,
@@ -57,9 +58,9 @@ pub fn find(db: State, user: User, id: Str, attempt: Attempt) -> Review? {
     named: attempt.named,
     outcome: outcome(saved, attempt, broken),
     steps: steps.replay(saved.points, attempt.readings),
-    judgments,
+    judgments: losses.of_search(plan, attempt.readings),
     totals: steps.spent(saved.points, attempt.readings),
-    lost: losses.total(judgments),
+    lost: losses.total(plan, attempt.readings),
     left: search.suspects(saved.points.size, attempt.readings),
     par_steps,
     par_minutes: steps.totals(par_steps).minutes,

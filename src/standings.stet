@@ -29,9 +29,12 @@ spec fn Standing.is_of(self, db: State, exercises: [(Text, Exercise)]) -> Bool {
     and @wasted_minutes == exercises.sum(((id, _)) => share(db, id, @trainee_id).wasted_minutes)
     and (@minutes else 0) == exercises.sum(((id, _)) => share(db, id, @trainee_id).minutes)
     and (@over_par else 0) == exercises.sum(((id, _)) => share(db, id, @trainee_id).over_par)
+    and (@behind_plan else 0).units
+      == exercises.sum(((id, _)) => share(db, id, @trainee_id).tenths_behind)
     and @full_credits >= 0
     and (@minutes is none) == (@full_credits == 0)
     and (@over_par is none) == (@full_credits == 0)
+    and (@behind_plan is none) == (@full_credits == 0)
 }
 
 spec fn Standing.is_named_by(self, db: State) -> Bool {
@@ -155,8 +158,10 @@ spec fn Standing.adds(self, more: Share, was: Standing) -> Bool {
     and @wasted_minutes == was.wasted_minutes + more.wasted_minutes
     and (@minutes else 0) == (was.minutes else 0) + more.minutes
     and (@over_par else 0) == (was.over_par else 0) + more.over_par
+    and (@behind_plan else 0).units == (was.behind_plan else 0).units + more.tenths_behind
     and (@minutes is none) == (was.minutes is none and more.full_credits == 0)
     and (@over_par is none) == (was.over_par is none and more.full_credits == 0)
+    and (@behind_plan is none) == (was.behind_plan is none and more.full_credits == 0)
 }
 
 proof fn comes_once(standings: [Standing], who: Text) {
