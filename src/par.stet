@@ -34,8 +34,6 @@ pub fn best_plan(points: [Point]) -> Plan {
     invariant are_best(points, choices)
 
     for first in 0..=points.size - length {
-      invariant are_best(points, choices)
-
       left = Suspects { first, last: first + length }
       choices[left] = best_choice(points, choices, left)
     }
