@@ -1,6 +1,6 @@
 # Where Is the Break
 
-A web app for training telephone line technicians. An instructor lays out a line from the exchange to a house, gives each test point a cost in minutes, and hides one break. Trainees listen for a dial tone at the points that they choose, and then name the broken stretch. Their review shows what each test ruled out, which told them nothing new, and how the best plan would have gone. Instructors follow the searches live, and compare the minutes spent.
+A web app for training telephone line technicians. An instructor lays out a line from the exchange to a house, gives each test point a cost in minutes, and hides one break. Trainees listen for a dial tone at the points that they choose, and then name the broken stretch. Their review shows what each test ruled out, which told them nothing new, how many minutes each lost against the best choice, and how the best plan would have gone. Instructors follow the searches live, rank them by minutes spent or by method, and see the class's costliest choices.
 
 ## Starting it
 It's written in Stet, and its tests and `stet run --watch` need Node 22.15 or later. The page's tests need Chromium too.
@@ -9,17 +9,18 @@ It's written in Stet, and its tests and `stet run --watch` need Node 22.15 or la
 
 Open the address that it prints, sign in as that admin, and press New exercise. Until an admin closes joining, anyone else can join as a trainee, with a code that's mailed to them, and `stet run` prints that mail. Admins make instructors on the People screen, and can demote or disable each other. The server also starts with no settings, but then has no instructor.
 
-NOTES.md has the rules and the open questions. In the code, start at src/search.stet, src/state.stet and src/access.stet. The page is in site/. After a change, run `stet prove --thorough` and `stet test --thorough --scripts`, and `stet accept` if a saved type has changed.
+NOTES.md has the rules and the open questions. In the code, start at src/search.stet, src/losses.stet, src/state.stet and src/access.stet. The page is in site/. After a change, run `stet prove --thorough` and `stet test --thorough --scripts`, and `stet accept` if a saved type has changed.
 
 ## Running a graded course
 - Have an admin choose "By invitation only" on People. Any diagnosis shows the break, so otherwise a trainee can look at it from a second account. Accounts that are already there keep working, so disable any that you don't know. The results show each trainee's email address under their name.
 - A demoted instructor may work on any open exercise, and may already know its break.
 - A copy keeps its original's break, so move it. You're warned before you open a draft that has the same point names and break as an open or closed exercise.
+- To grade choices and not luck, set "Ranked by" to Method before you open the exercise. The best choices depend only on the costs, and a review gives some away, so change a copy's costs as well as its break.
 - The points on a line need different names. Case, zero-width characters and soft hyphens are ignored, and any run of white space counts as one space. Other look-alikes, such as O and 0, count as different, so avoid those yourself.
 
 ## What's proved
 For every change that the server can save (src/state.stet and src/rules.stet):
-- Only an instructor changes an exercise. It has one break, and never goes back a stage. Once it's opened, its line, costs and break stay as they are.
+- Only an instructor changes an exercise. It has one break, and never goes back a stage. Once it's opened, its line, costs, break and ranking stay as they are.
 - A saved test has a tone if its point is before the break, and none if it's after.
 - A trainee adds only to their own work, and only while the exercise is open. No point is saved twice in it.
 - No test or diagnosis is changed or removed, and no test follows a diagnosis.
@@ -30,16 +31,24 @@ For a trainee's two actions (src/fieldwork.stet):
 - A test or a diagnosis is accepted exactly when they're a trainee who hasn't diagnosed, the exercise is open, and they name an untested point or a stretch on its line.
 - It then saves the reading or the stretch that they asked for, and changes no other attempt.
 
+For minutes lost (src/losses.stet and src/par.stet):
+- A test loses its point's outlook less the best on offer, rounded up to a tenth. That's never negative, and it's 0.0 exactly when a test was needed and no other point was better. A test whose result was already settled loses its whole cost.
+- Its best point has the best outlook, with ties going to the more even split and then to the nearer point. There's none exactly when one stretch was left.
+- The same point after the same readings gets the same loss and best point, whatever its result.
+
 For the replies behind the screens. Each is held to src/record.stet, which says what the saved rows earn, apart from the code:
 - A trainee's list has every opened exercise and no draft, and they can open just those.
-- While they work, they're sent that exercise's own points and costs, and their own readings. They get their review exactly when they've diagnosed or it has closed.
+- While they work, they're sent that exercise's own points, costs and ranking, and their own readings. They get their review exactly when they've diagnosed or it has closed, and never the instructors' screen, which has the costliest choices.
 - The outcome in a review, the list or the comparison comes from that trainee's own saved work. It's full credit exactly when they named the break and their tests leave no other stretch.
 - Their minutes there are the sum of their tested points' costs. A test counts as nothing new exactly when an earlier one had settled its result.
-- A review has each test once, in order, with exactly the stretches that were possible before it and after it.
-- The comparison has everyone who started, once, by outcome and then by minutes. Full credit gets a place, and nothing else does. A quicker one gets a better place, and equal minutes share one.
-- The standings have everyone who started, once, in order, with their sums over all of the exercises. Time spent and par count only full credit.
+- A review has each test once, in order, with exactly the stretches that were possible before it and after it, and its loss and best point. Minutes lost, there and in the comparison, are the sum of those losses.
+- The comparison has everyone who started, once, by outcome and then by minutes spent or, under Method, minutes lost. Full credit gets a place, and nothing else does. Fewer of those minutes get a better place, and equal ones share it. Under Method, full credit with nothing lost is in first place.
+- The standings have everyone who started, once, by full credits and then by "Behind the plan", with their sums over all of the exercises. Time spent, par and "Behind the plan" count only full credit.
 - The review, the comparison and the standings use the par that src/par.stet gives for that line and break, and the review has its tests. That this par is right is only tested.
 - The comparison, the standings and an instructor's look at a review have each trainee's work under that trainee's own name.
+
+For the costliest choices (src/debrief.stet):
+- Of the tests that it's given, the list has up to three different choices, each with its true count and total, greatest first. None is a best choice, and any other is left out only for three that lost at least as much. Gathering everyone's tests, and the order of ties, are only tested.
 
 For the warning about a known break (src/authoring.stet):
 - The server names another open or closed exercise with the same names and break exactly when there is one. Comparing the names, and showing the warning, are only tested.
@@ -48,7 +57,7 @@ For what's hidden from a trainee (src/secrecy.stet):
 - The replies to the list, an exercise's screen, a test and a diagnosis, including their refusals, don't depend on a draft or on another trainee's work. Nor do they depend on a break, until the trainee diagnoses or its exercise closes.
 - After an accepted test, those replies tell only which side of that point the break is on. After an accepted diagnosis, they uncover only that exercise's break. After a refusal, they tell nothing more.
 
-The compiler also checks that only the functions listed in src/main.stet read a saved break or attempt. Any code can still count those rows, or compare one with a guess, and a break has at most 21 places to be. Only the tests would catch a new call that did so.
+The compiler also checks that only the functions listed in src/main.stet read a saved break or attempt, or work out the best plan that losses come from. Any code can still count those rows, or compare one with a guess, and a break has at most 21 places to be. Only the tests would catch a new call that did so.
 
 These proofs trust Stet's store and its sign-in, take the caller's role as given, and end where an export returns. They say nothing about the page, a call that panics, or timing. The secrecy proofs cover just those four calls, so a new one needs its own. They wouldn't notice an instructor's call that copied the break into something that trainees see.
 
@@ -59,11 +68,12 @@ These proofs trust Stet's store and its sign-in, take the caller's role as given
 
 ## What's only tested
 - That the running server gives away no break, draft, email address or other trainee's test through any call, by playing a scene twice with different secrets. That leaves out choosing a password, which those tests can't make up.
+- That a working trainee's page receives no loss or best point, on any screen.
 - That the server agrees with a plain model, and doesn't panic, over made-up lessons (src/record.tests). That includes the counts of who has started, who has diagnosed and who tested each point.
 - That an instructor's proper call is accepted and saves what was asked, and that a refusal says why.
 - That saved work lasts through a change of role, and that a demoted instructor loses sight of what's hidden. That holds for a call that's on its way, too. Everything else about accounts is only tested too.
 - That a line is refused just when two of its names read the same, and that an older line with such names keeps working.
-- That par comes from the best plan, against every possible plan for lines of up to seven points.
+- That par comes from the best plan, and that the outlooks in src/record.stet are the fewest minutes that any plan needs. Both are tried against every possible plan, for lines of up to seven points.
 - Everything on the page, including the quickest and average times and a trainee's running total, which it works out itself. That also covers keeping an unsaved line, drawing one that two instructors have changed, where a drawing is scrolled to, and which address goes with which trainee.
 - Calls made at once, screens that are out of date, lost replies, crashes and restarts.
 
