@@ -1,8 +1,8 @@
 // Judges each test by what its trainee knew as they chose it, so that luck plays no part.
 import ../share/exercise { Tenths }
 import ../share/line { Point }
-import ./record
 import ./par { Plan }
+import ./record
 import ./search { Reading, Suspects }
 
 // One point, tested while the stretches in `left` were possible. `best` is the point that par

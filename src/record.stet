@@ -76,7 +76,7 @@ pub spec fn was_settled(readings: [Reading], i: Int) -> Bool {
   }
 }
 
-// This alone leans on the code. So it says whose par a screen shows, but not that par is right.
+// This leans on the code. So it says whose par a screen shows, but not that par is right.
 pub spec fn par_minutes(db: State, id: Text) -> Int {
   saved = db.exercises.row(id) else return 0
   actual = broken(db, id) else return 0
@@ -167,7 +167,8 @@ pub spec fn tenths_lost(points: [Point], left: Suspects, point: Int) -> Int {
   (10 * behind).ceil_div(left.last - left.first + 1)
 }
 
-// Each test is judged on the stretches that the ones before it had left.
+// Each test is judged on the stretches that the ones before it had left. `search.suspects` is
+// proved to give just those.
 pub spec fn total_tenths_lost(points: [Point], readings: [Reading]) -> Int {
   opaque
   range_list(0, readings.size)
