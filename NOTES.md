@@ -1,7 +1,7 @@
 # Notes
 
 ## Open questions
-- **Should a Method exercise warn when trainees may know its best plan?** The best choices depend only on the costs, and every review shows some of them. So a copy with a moved break and the same costs can be worked from memory. Today it opens with no warning, since the ranking makes no difference to that.
+- **Should a trainee's card have some figure before their review?** The ticket puts par on every card, but par depends on where the break is. On Mill Lane, "Par 14 min" means stretch A or B, and "Par 18 min" means E or F. Minutes lost would say after each test whether it was the best choice. Both clash with rules below, so today a trainee's card has neither until they've diagnosed or the exercise has closed. The best plan's average over all the stretches would tell a quick line from a long job without giving away the break.
 
 ## Rules that always hold
 Who may see and do what:
@@ -11,7 +11,7 @@ Who may see and do what:
 - A trainee sees the exercises that have been opened, and their own work on them. They never see a draft.
 - A trainee never sees another trainee's tests, minutes or diagnosis, or whether they have any.
 - A trainee isn't shown the break until they've named a stretch, or the exercise has closed. A refused test or diagnosis tells them nothing about it.
-- A trainee is sent no loss or best point for an exercise until their review, and is never sent its costliest choices.
+- A trainee is sent no par, loss or best point for an exercise until their review, and is never sent its costliest choices.
 - Nothing on a working trainee's screen, including where the drawing is scrolled to, tells more about the break than their own tests do.
 - Only an instructor lays out, changes, opens, closes or deletes an exercise. Instructors see every break and everyone's work, so they can't test or diagnose.
 - An admin is an instructor who also gives out roles.
@@ -31,6 +31,7 @@ A trainee's work:
 - A diagnosis is final, and no test comes after it.
 - A diagnosis earns full credit only when the trainee's own tests leave one possible stretch, and they name it.
 - A trainee's minutes are the sum of their tested points' costs, on every screen.
+- Any par, minutes spent or minutes lost on a card is the same as in that exercise's review and comparison.
 - A test's loss depends only on the line's costs and that trainee's earlier readings, never on its own result. It's 0.0 exactly when no choice was better.
 - Under Method, full credit from best choices alone takes first place, wherever the break is.
 
@@ -54,12 +55,17 @@ A trainee's work:
 - In a review, a test that lost 0.0 says "Best choice", even where par took another point. Any other says what it lost, and which point par would take with those stretches left, or "No test was needed" if only one was. That goes for old and unfinished reviews, and for an instructor's look at a search in progress.
 - An exercise is ranked by "Minutes spent" or by "Method". It starts at "Minutes spent", as does one that was saved before there was a choice, and a copy keeps the choice.
 - Everyone sees the ranking on the exercise's screen. Under Method, a working trainee is told that their choices count, and not their luck.
+- A card on the Exercises list shows par beside the number of test points, under either ranking. An instructor's always does, and a draft's par follows its saved line and break. A trainee's does once they have their review, even if they never started.
+- Under Minutes spent, a trainee's card with full credit also says "8 min under", "On par" or "12 min over", as the standings do. No other outcome is measured against par.
+- Under Method, a trainee's card shows their minutes lost beside their minutes spent, whatever the outcome, once they have their review. A card that says "Not started" has neither figure.
 - The points on a line need different names. Case, spaces at either end, zero-width characters and soft hyphens make no difference, and any run of white space counts as one space.
 - A line that was saved with names that now count as the same can still be opened, worked and reviewed. An edit or a copy of it is saved only once they've been renamed.
 - An exercise can be deleted only until a trainee has tested or diagnosed on it. Each trainee gets one attempt, so to run it again, make a copy. A copy has the same break until it's moved.
 - If a draft has the same point names, in the same order, and the same break as an open or closed exercise, "Open this exercise?" warns of that, and names one such exercise. Names are compared as they are within a line. Titles, reports, kinds, costs and rankings make no difference, and the instructor may still open it.
+- A Method exercise doesn't warn that trainees may know its best plan. Remembering good choices is part of learning the method.
 - When two instructors' edits meet, the break keeps its letter. So if each removes a point before it, it ends up one stretch nearer the house. The second save is stopped once, with the new place shown.
 - The comparison shows minutes lost beside time spent. It goes by outcome, then by minutes spent or, under Method, by minutes lost, and then by name.
+- The comparison's bars and their key are shown together, and both are left out wherever the bars don't fit.
 - In the comparison, only full credit gets a place, or counts toward the quickest and the average time. Equal minutes share a place. Under Method, equal losses do, whatever the minutes spent.
 - An instructor's screen for an open or closed exercise lists its three costliest choices, live, under either ranking. A choice is one point, tested with the same stretches still possible. Everyone's tests count, whatever their outcome, and best choices are left out.
 - The choice with the greatest total loss comes first. Ties go to the point nearer the exchange, and then by the first and the last possible stretch in the same way.
