@@ -20,6 +20,16 @@ test "a new trainee has no exercises yet, and a visitor can't ask" with scenario
   })
 }
 
+test "each link in the navigation leads to its screen" with scenarios, test_tabs {
+  play(() => {
+    tab = signed_in("admin").open_tab("/")
+    for screen in ["Standings", "People", "Exercises"] {
+      tab.click(screen)
+      expect tab.texts(css("nav [aria-current], h1")) == [screen, screen]
+    }
+  })
+}
+
 test "an instructor sees the line, its costs and its break" with scenarios, test_tabs {
   play(() => {
     ines = signed_in("admin")

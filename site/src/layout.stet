@@ -36,7 +36,10 @@ pub view Shell(children: view()) in Layout {
     <header>
       <a class="brand" href="/"><Icon name={icons.utility_pole}/>"Where Is the Break"</a>
       <nav>
-        <NavLink path=""><Icon name={icons.cable}/>"Exercises"</NavLink>
+        // A NavLink can't have an empty path.
+        <a href="/" aria-current={if router.segments().is_empty() { "page" }}>
+          <Icon name={icons.cable}/>"Exercises"
+        </a>
         if @is_instructor {
           <NavLink path="standings"><Icon name={icons.timer}/>"Standings"</NavLink>
           <NavLink path="people"><Icon name={icons.users}/>"People"</NavLink>
