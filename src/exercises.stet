@@ -24,7 +24,15 @@ spec fn Progress.is_of(self, db: State, id: Text, user: User) -> Bool {
     and minutes == record.minutes(record.line(db, id), record.work(db, id, user.id).readings)
 }
 
-pub data Listed { key id: Text, title: Text, points: List<Point>, stage: Stage, progress: Progress }
+// Par depends on where the break is, so a trainee's card has none until their review.
+pub data Listed {
+  key id: Text,
+  title: Text,
+  points: List<Point>,
+  stage: Stage,
+  par_minutes: Int?,
+  progress: Progress,
+}
 
 export query list(user: User, db: State) -> List<Listed> {
   claim succeeds and every id: Text {
@@ -43,18 +51,27 @@ export query list(user: User, db: State) -> List<Listed> {
         title: saved.title,
         points: saved.points,
         stage: saved.stage,
+        par_minutes: result[i].par_minutes,
         progress: result[i].progress,
       })
     }
   }
 
-  access.exercises(db, user).map(((id, saved)) => Listed {
+  access.exercises(db, user).map(((id, saved)) => card(db, user, id, saved))
+}
+
+fn card(db: State, user: User, id: Str, saved: Exercise) -> Listed {
+  proved require db.exercises.row(id) == saved
+
+  review = reviews.find(db, user, id, access.own_attempt(db, user, id))
+  Listed {
     id,
     title: saved.title,
     points: saved.points,
     stage: saved.stage,
+    par_minutes: review?.par_minutes,
     progress: progress(db, user, id, saved),
-  })
+  }
 }
 
 fn progress(db: State, user: User, id: Str, saved: Exercise) -> Progress {

@@ -7,6 +7,7 @@ import ./authoring { Design, mill_lane, opened }
 import ./fieldwork { test_on_page, work }
 import ./main { play }
 import ./people { invited }
+import ./results { work_as_a_class }
 
 test "a new trainee has no exercises yet, and a visitor can't ask" with scenarios, test_tabs {
   play(() => {
@@ -70,6 +71,78 @@ test "the list has a trainee's own progress, and the class's for an instructor"
       "Hidden from trainees",
       "1 started, 1 diagnosed",
     ]
+  })
+}
+
+// ## The figures on a card
+
+// Returns all that each card says under its title.
+fn cards(tab: BrowserTab) -> List<Text> {
+  List.filled_by(tab.count(css(".cards li")), i => {
+    tab.texts(css(".cards li:nth-child({i + 1}) :is(small, .progress > *)")).join(" | ")
+  })
+}
+
+test "a draft's par follows its saved line and break" with scenarios, test_tabs {
+  play(() => {
+    ines = signed_in("admin")
+    var saved = mill_lane(ranking: each(:minutes_spent, :method))
+    id = ines.send(Server.authoring.create(saved))
+    tab = ines.open_tab("/")
+    expect cards(tab) == ["5 test points · Par 42 min | Hidden from trainees"]
+    for (design, par) in [
+      (Design { ..saved, broken: 0 }, 14),
+      (Design { ..saved, broken: 5 }, 18),
+      (Design { ..saved, points: points_costing([4, 8, 20, 2, 16]) }, 30),
+    ] {
+      saved = ines.send(Server.authoring.update(id, Edit.of(saved, design)))
+      wait(5s)
+      expect cards(tab) == ["5 test points · Par {par} min | Hidden from trainees"]
+    }
+  })
+}
+
+// Par would be 14 minutes with the break in B, 42 in D and 18 in F.
+test "a trainee is sent no par until their review, since it would give away the break"
+    with scenarios, test_tabs {
+  play(() => {
+    (ines, gus) = (signed_in("admin"), joined("gus"))
+    id = opened(ines, mill_lane(ranking: each(:minutes_spent, :method)))
+    work(joined("ann"), id, [3, 2], named: 3)
+    tab = gus.open_tab("/")
+    expect cards(tab) == ["5 test points | Not started"]
+    work(gus, id, [0])
+    wait(5s)
+    expect cards(tab) == ["5 test points | Still working | 4 min"]
+    expect gus.send(Server.exercises.list()).map(it => it.par_minutes) == [none]
+
+    if each(false, true) {
+      work(gus, id, [], named: 1)
+    } else {
+      ines.send(Server.authoring.close(id))
+    }
+
+    wait(5s)
+    expect tab.texts(css(".cards small")) == ["5 test points · Par 42 min"]
+  })
+}
+
+test "a Method copy with the same costs and a new break has its own par, and opens with no warning"
+    with scenarios, test_tabs {
+  play(() => {
+    ines = signed_in("admin")
+    id = opened(ines, mill_lane(ranking: :method))
+    _ = work_as_a_class(id)
+    tab = ines.open_tab("/exercises/{id}")
+    for button in ["Make a copy", "Stretch B", "Save draft", "Exercises"] { tab.click(button) }
+    expect tab.texts(css(".cards small"))
+      == ["5 test points · Par 42 min", "5 test points · Par 14 min"]
+    tab.click(css(".cards:last-of-type a"))
+    tab.click("Open to trainees")
+    expect tab.texts(css("dialog p"))
+      == ["After that, its line, its costs, its break and its ranking can't be changed."]
+    tab.click("Open it")
+    expect ines.send(Server.exercises.list()).map(it => it.stage) == [:open, :open]
   })
 }
 

@@ -15,6 +15,9 @@ import ./standings
 // With a short line and two equal costs, full credit and ties both come often.
 const costs: List<Int> = [5, 7, 5]
 
+// The best plan tests the middle point and then one end, wherever the break is.
+const par_minutes = 12
+
 type Who = ann | bo | cy
 type Which = Int where 0 <= it <= 1
 type Stretch = Int where 0 <= it <= 3  // As a point, 3 is off the line.
@@ -159,6 +162,7 @@ fn expect_own_screens(pupil: Pupil, ids: [Text]) {
   oldest_first = pupil.client.send(Server.exercises.list()).reversed()
   for which, sheet in pupil.sheets {
     expect oldest_first[which].progress == :own(sheet.outcome, sheet.minutes)
+    expect oldest_first[which].par_minutes == if sheet.is_over { some(par_minutes) } else { none }
     match pupil.client.send(Server.exercises.show(ids[which])) {
       :working(job) =>
         expect not sheet.is_over and job.readings.map(it => Int(it.point)) == sheet.tested
@@ -202,6 +206,7 @@ fn expect_comparison(admin: TestClient, pupils: [Pupil], id: Str, which: Which) 
   expect found.times_tested
     == List.filled_by(costs.size, point => Int(begun.count(it => it.tested.has(point))))
   card = admin.send(Server.exercises.list()).first_where(it => it.id == id)
+  expect card?.par_minutes == par_minutes and found.par_minutes == par_minutes
   expect card?.progress
     == :class(begun.size, begun.count(it => it.outcome is :full | :lucky | :wrong))
 }
@@ -239,11 +244,13 @@ fn expect_standings(admin: TestClient, pupils: [Pupil]) {
     solved = sheets.filter(it => it.outcome == :full)
     expect row.started == sheets.count(it => it.outcome != :not_started)
     expect row.full_credits == solved.size and (row.minutes else 0) == solved.sum(it => it.minutes)
+    expect (row.over_par else 0) == solved.sum(it => it.minutes - par_minutes)
+    behind = solved.sum(it => if it.ranking == :method {
+      it.lost.units
+    } else {
+      10 * (it.minutes - par_minutes)
+    })
 
-    // The best plan tests the middle point and then one end, so par is always 12 minutes.
-    expect (row.over_par else 0) == solved.sum(it => it.minutes - 12)
-    behind =
-      solved.sum(it => if it.ranking == :method { it.lost.units } else { 10 * (it.minutes - 12) })
     expect row.behind_plan == if solved.is_empty() { none } else { some(Tenths.units(behind)) }
   }
 

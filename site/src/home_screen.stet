@@ -53,7 +53,10 @@ view Card(listed: Listed) {
     <Skyline points={listed.points}/>
     <div class="body">
       <a href="/exercises/{listed.id}">{listed.title}</a>
-      <small class="muted">{listed.points.size.with_noun("test point", "test points")}</small>
+      <small class="muted">
+        {listed.points.size.with_noun("test point", "test points")}
+        if listed.par_minutes is some(par) { " · Par {par} min" }
+      </small>
       <div class="row progress">
         match listed.progress {
           :own(outcome, minutes) => {
