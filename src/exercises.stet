@@ -1,6 +1,6 @@
 // The list of exercises, and what each person is shown when they open one.
 import server/backend { User }
-import ../share/exercise { Outcome, Ranking, Stage }
+import ../share/exercise { Outcome, Ranking, Stage, Tenths }
 import ../share/line { Point }
 import ./access
 import ./authoring { Authored }
@@ -13,13 +13,18 @@ import ./search { Reading }
 import ./state { Exercise, State }
 import ./steps
 
+// How a search measures up, by its exercise's ranking. `over_par` is negative if it beat par.
+pub type Measure = over_par(minutes: Int) | lost(minutes: Tenths)
+
 // A trainee is told how they've done, and an instructor how the class has.
-pub type Progress = own(outcome: Outcome, minutes: Int) | class(started: Int, diagnosed: Int)
+pub type Progress =
+  | own(outcome: Outcome, minutes: Int, measure: Measure?)
+  | class(started: Int, diagnosed: Int)
 
 // Whether a trainee's card is true to what they've saved on this exercise.
 spec fn Progress.is_of(self, db: State, id: Text, user: User) -> Bool {
   opaque
-  :own(outcome, minutes) = self else return user.role >= Role.instructor.rank()
+  :own(outcome, minutes, _) = self else return user.role >= Role.instructor.rank()
   outcome == record.outcome(db, id, user.id)
     and minutes == record.minutes(record.line(db, id), record.work(db, id, user.id).readings)
 }
@@ -70,11 +75,11 @@ fn card(db: State, user: User, id: Str, saved: Exercise) -> Listed {
     points: saved.points,
     stage: saved.stage,
     par_minutes: review?.par_minutes,
-    progress: progress(db, user, id, saved),
+    progress: progress(db, user, id, saved, review),
   }
 }
 
-fn progress(db: State, user: User, id: Str, saved: Exercise) -> Progress {
+fn progress(db: State, user: User, id: Str, saved: Exercise, review: Review?) -> Progress {
   proved require db.exercises.row(id) == saved
   claim if succeeds { result.is_of(db, id, user) }
 
@@ -85,7 +90,17 @@ fn progress(db: State, user: User, id: Str, saved: Exercise) -> Progress {
 
   own = access.own_attempt(db, user, id)
   outcome = reviews.outcome(saved, own, access.broken_stretch(db, user, id))
-  :own(outcome, steps.spent(saved.points, own.readings).minutes)
+  measure = if review is some(found) { measure_of(found) } else { none }
+  :own(outcome, steps.spent(saved.points, own.readings).minutes, measure)
+}
+
+fn measure_of(review: Review) -> Measure? {
+  match review.ranking {
+    :minutes_spent if review.outcome == :full =>
+      :over_par(review.totals.minutes - review.par_minutes)
+    :method if review.outcome != :not_started => :lost(review.lost)
+    else => none
+  }
 }
 
 // All that a trainee knows while they're looking for the break.

@@ -5,7 +5,7 @@ import ../share/exercise { Ranking, Tenths }
 import ../share/line { points_costing }
 import ./account { signed_in }
 import ./authoring { Design, mill_lane, opened }
-import ./exercises
+import ./exercises { Measure }
 import ./fieldwork
 import ./losses { Judgment, model_judgment }
 import ./main { play }
@@ -161,7 +161,7 @@ fn make_move(edit pupils: List<Pupil>, admin: TestClient, ids: [Text], move: Mov
 fn expect_own_screens(pupil: Pupil, ids: [Text]) {
   oldest_first = pupil.client.send(Server.exercises.list()).reversed()
   for which, sheet in pupil.sheets {
-    expect oldest_first[which].progress == :own(sheet.outcome, sheet.minutes)
+    expect oldest_first[which].progress == :own(sheet.outcome, sheet.minutes, sheet.measure())
     expect oldest_first[which].par_minutes == if sheet.is_over { some(par_minutes) } else { none }
     match pupil.client.send(Server.exercises.show(ids[which])) {
       :working(job) =>
@@ -178,6 +178,12 @@ fn expect_own_screens(pupil: Pupil, ids: [Text]) {
       :teaching(_, _, _) => panic("a trainee was shown the instructors' screen")
     }
   }
+}
+
+fn Sheet.measure(self) -> Measure? {
+  if not @is_over or @outcome == :not_started { return none }
+  if @ranking == :method { return :lost(@lost) }
+  if @outcome == :full { :over_par(@minutes - par_minutes) } else { none }
 }
 
 fn Sheet.ranked_by(self) -> Tenths {

@@ -187,7 +187,7 @@ test "an instructor sees a loss at once, and its trainee is sent none until thei
 // ## On a small screen
 
 // Whether all that these select is inside the window, with nothing spilling out of it.
-fn fits(tab: BrowserTab, selectors: Str, width: F64) -> Bool {
+pub fn fits(tab: BrowserTab, selectors: Str, width: F64) -> Bool {
   tab.bounding_boxes(css(selectors)).all(box => box.x >= 0.0 and box.x + box.width <= width)
     and not tab.overflows_horizontally(css("html, {selectors}"))
 }

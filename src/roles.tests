@@ -69,7 +69,7 @@ test "an instructor who becomes a trainee loses sight of breaks, drafts and othe
 
     admin.send(Server.people.set_role(ann_id, :trainee))
     expect ann.send(Server.exercises.list()).map(it => (it.id, it.par_minutes, it.progress))
-      == [(id, none, :own(:not_started, 0))]
+      == [(id, none, :own(:not_started, 0, none))]
     expect ann.send(Server.exercises.show(draft_id)) fails e and e.kind is :not_found
     expect ann.send(Server.authoring.one(id)) fails e and e.kind is :forbidden
     expect ann.send(Server.results.review(id, bo_id)) fails e and e.kind is :forbidden

@@ -5,7 +5,7 @@ import ../../src/account
 import ../../src/exercises { Listed }
 import ./diagram { Skyline }
 import ./layout { Shell }
-import ./parts { OutcomeBadge }
+import ./parts { OutcomeBadge, ParBadge }
 
 view HomeScreen() at "/" in Shell {
   live listed = await Server.exercises.list()
@@ -59,9 +59,14 @@ view Card(listed: Listed) {
       </small>
       <div class="row progress">
         match listed.progress {
-          :own(outcome, minutes) => {
+          :own(outcome, minutes, measure) => {
             <OutcomeBadge outcome={outcome}/>
             if outcome != :not_started { <b class="end">"{minutes} min"</b> }
+            match measure {
+              some(:over_par(over)) => <ParBadge over={over}/>
+              some(:lost(lost)) => <span>"{lost} min lost"</span>
+              none => {}
+            }
           }
           :class(_, _) if listed.stage == :draft => <span class="muted">
             "Hidden from trainees"

@@ -25,6 +25,17 @@ pub table color_of(outcome: Outcome) -> Literal {
   :unfinished or :not_started => ""
 }
 
+pub view ParBadge(over: Int) {
+  <span class="badge" class.success={over <= 0}>{against_par(over)}</span>
+}
+
+fn against_par(over: Int) -> Text {
+  if over == 0 { return "On par" }
+  if over > 0 { "{over} min over" } else { "{-over} min under" }
+}
+
+expect against_par(0) == "On par"
+
 // One figure in a <dl class="stats">.
 pub view Stat(label: Str, value: Str, note: Str) {
   <div><dt>{label}</dt><dd>{value}</dd><dd class="muted">{note}</dd></div>

@@ -5,6 +5,7 @@ import ../../src/people
 import ../../src/standings { Standing }
 import ./addresses { Address, emails_by_id }
 import ./layout { Shell }
+import ./parts { ParBadge }
 
 // The address is part of the row so that the table's search finds it.
 data Row { standing: Standing, email: Text }
@@ -45,7 +46,7 @@ view StandingsScreen() at "/standings" in Shell {
           "standing.wasted_minutes" => "{row.standing.wasted_minutes} min"
           "standing.minutes" => if row.standing.minutes is some(minutes) { "{minutes} min" }
           "standing.over_par" => if row.standing.over_par is some(over) {
-            <span class="badge" class.success={over <= 0}>{against_par(over)}</span>
+            <ParBadge over={over}/>
           }
           "standing.behind_plan" => if row.standing.behind_plan is some(behind) {
             <b>"{behind} min"</b>
@@ -56,10 +57,3 @@ view StandingsScreen() at "/standings" in Shell {
     </DataTable>
   </main>
 }
-
-fn against_par(over: Int) -> Text {
-  if over == 0 { return "On par" }
-  if over > 0 { "{over} min over" } else { "{-over} min under" }
-}
-
-expect against_par(0) == "On par"
