@@ -6,6 +6,7 @@ import ./authoring { Design, as_it_is, mill_lane, opened }
 import ./fieldwork { work }
 import ./main { play }
 import ./people { id_of, invited }
+import ./reviews { fits }
 import ./exercises
 
 pub fn table_rows(tab: BrowserTab, within: Str = "main") -> List<Text> {
@@ -152,6 +153,43 @@ test "under Method, the best plan comes first wherever the break is, though luck
     )
     expect placings(ines, id).has(("zoe", 1, 0.0))
     expect placings(ines, id).all(((_, place, lost)) => (place == 1) == (lost == 0))
+  })
+}
+
+// ## The bars
+
+// Checks that the table needs no sideways scroll, and that the bars and their key come together.
+fn expect_bars(tab: BrowserTab, width: Int, are_shown: Bool) {
+  tab.resize(width, 800)
+  expect fits(tab, "#comparison :has(> table), .legend, .bar", F64(width))
+  for part in [".legend", "tbody tr:first-child .bar", "thead th:last-child"] {
+    expect tab.is_visible(css("#comparison {part}")) == are_shown
+  }
+}
+
+test "the bars and their key are both in sight, or both left out" with scenarios, test_tabs {
+  set_time_limit(2m)
+  play(() => {
+    ines = signed_in("admin")
+    id = opened(ines, mill_lane(ranking: :method))
+    _ = work_as_a_class(id)
+    tab = ines.open_tab("/exercises/{id}")
+    for width in [390, 769, 800, 991] { expect_bars(tab, width, false) }
+    for width in [992, 1100, 1280] { expect_bars(tab, width, true) }
+  })
+}
+
+test "a long name and the largest figures don't push the bars out of sight"
+    with scenarios, test_tabs {
+  set_time_limit(2m)
+  play(() => {
+    (ines, ann) = (signed_in("admin"), joined("w".repeat(64)))
+    points = points_costing(List.filled(20, 480))
+    id = opened(ines, Design { ..mill_lane(broken: 0, ranking: :method), points })
+    work(ann, id, List.filled_by(20, point => point), named: 1)
+    tab = ines.open_tab("/exercises/{id}")
+    for width in [390, 800, 991] { expect_bars(tab, width, false) }
+    for width in [992, 1100, 1280] { expect_bars(tab, width, true) }
   })
 }
 

@@ -12,6 +12,15 @@
 }
 .bar .par { position: absolute; inset-block: -0.35rem }
 
+/* Names wrap, so that the window's width alone decides whether the bars fit. */
+.row-link { white-space: normal; overflow-wrap: anywhere }
+
+@media (width < 62rem) {
+  /* The last heading is the bars', which doesn't get its cells' class. */
+  #comparison :global(:is(.with-bars, thead th:last-child)) { display: none }
+  #comparison :global(:is(th, td)) { padding-inline-end: 0 }
+}
+
 .legend i {
   display: inline-block;
   height: 0.75rem;

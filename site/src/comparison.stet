@@ -16,7 +16,7 @@ pub view Comparison(id: Str, results: Results) {
     column("wasted_minutes", "Told nothing new"),
     column("minutes", "Time spent"),
     column("lost", "Minutes lost"),
-    column("bar", "Against par", cell_class: "wide-only", has_data: false),
+    column("bar", "Against par", cell_class: "with-bars", has_data: false),
   ]
   live table = data_table.table(results.scores, score => score.trainee_id, @columns)
   live longest = max(results.par_minutes, results.scores.map(score => score.minutes).max() else 0)
@@ -27,7 +27,7 @@ pub view Comparison(id: Str, results: Results) {
       <hgroup>
         <h2>{results.ranking.label}</h2><p>"Choose a trainee to see their search."</p>
       </hgroup>
-      <small class="legend muted wide-only" aria-hidden="true">
+      <small class="legend muted with-bars" aria-hidden="true">
         <i class="useful"></i>"Narrowed the search"
         <i class="wasted"></i>"Told nothing new"
         <i class="par"></i>"Par"
