@@ -24,9 +24,26 @@ pub type Progress =
 // Whether a trainee's card is true to what they've saved on this exercise.
 spec fn Progress.is_of(self, db: State, id: Text, user: User) -> Bool {
   opaque
-  :own(outcome, minutes, _) = self else return user.role >= Role.instructor.rank()
+  :own(outcome, minutes, measure) = self else return user.role >= Role.instructor.rank()
   outcome == record.outcome(db, id, user.id)
     and minutes == record.minutes(record.line(db, id), record.work(db, id, user.id).readings)
+    and is_measure_of(measure, db, id, user.id)
+}
+
+// Under Minutes spent, just full credit is measured against par. Under Method, every search that
+// has a review shows its loss.
+spec fn is_measure_of(measure: Measure?, db: State, id: Text, trainee_id: Text) -> Bool {
+  (points, readings) = (record.line(db, id), record.work(db, id, trainee_id).readings)
+  (ranking, outcome) = (db.exercises.row(id)?.ranking, record.outcome(db, id, trainee_id))
+  is_against_par = ranking == :minutes_spent and outcome == :full
+  has_loss =
+    ranking == :method and outcome != :not_started and record.has_review(db, id, trainee_id)
+  match measure {
+    some(:over_par(over)) =>
+      is_against_par and over == record.minutes(points, readings) - record.par_minutes(db, id)
+    some(:lost(lost)) => has_loss and lost.units == record.total_tenths_lost(points, readings)
+    none => not is_against_par and not has_loss
+  }
 }
 
 // Par depends on where the break is, so a trainee's card has none until their review.
@@ -39,13 +56,26 @@ pub data Listed {
   progress: Progress,
 }
 
+// Whether a card has its exercise's par, just when this user may know the break.
+spec fn Listed.has_par_of(self, db: State, user: User) -> Bool {
+  opaque
+  may_know = record.has_review(db, @id, user.id)
+    or (user.role >= Role.instructor.rank() and record.broken(db, @id) is not none)
+  match @par_minutes {
+    some(minutes) => may_know and minutes == record.par_minutes(db, @id)
+    none => not may_know
+  }
+}
+
 export query list(user: User, db: State) -> List<Listed> {
   claim succeeds and every id: Text {
     result.any(it => it.id == id) == access.is_visible(db, user, id)
   }
 
   claim if succeeds {
-    every listed in result { listed.progress.is_of(db, listed.id, user) }
+    every listed in result {
+      listed.progress.is_of(db, listed.id, user) and listed.has_par_of(db, user)
+    }
   }
 
   claim if succeeds {
@@ -66,7 +96,10 @@ export query list(user: User, db: State) -> List<Listed> {
 }
 
 fn card(db: State, user: User, id: Str, saved: Exercise) -> Listed {
-  proved require db.exercises.row(id) == saved
+  proved require db.exercises.row(id) == saved and access.is_visible(db, user, id)
+  claim succeeds and result.id == id
+  claim if succeeds { result.progress.is_of(db, id, user) }
+  claim if succeeds { result.has_par_of(db, user) }
 
   review = reviews.find(db, user, id, access.own_attempt(db, user, id))
   Listed {
@@ -80,9 +113,6 @@ fn card(db: State, user: User, id: Str, saved: Exercise) -> Listed {
 }
 
 fn progress(db: State, user: User, id: Str, saved: Exercise, review: Review?) -> Progress {
-  proved require db.exercises.row(id) == saved
-  claim if succeeds { result.is_of(db, id, user) }
-
   if access.is_instructor(user) {
     attempts = access.attempts(db, user, id)
     return :class(attempts.size, attempts.count(((_, attempt)) => attempt.named is not none))

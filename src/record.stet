@@ -23,6 +23,13 @@ pub spec fn broken(db: State, id: Text) -> Size? {
   stored.read(private_rows.read_as(id))
 }
 
+// A trainee has their review once they've diagnosed or the exercise has closed. The saved rules
+// give every exercise a break.
+pub spec fn has_review(db: State, id: Text, trainee_id: Text) -> Bool {
+  broken(db, id) is not none
+    and (work(db, id, trainee_id).named is not none or db.exercises.row(id)?.stage == :closed)
+}
+
 pub spec fn outcome(db: State, id: Text, trainee_id: Text) -> Outcome? {
   saved = try db.exercises.row(id)
   outcome_of(saved, work(db, id, trainee_id), broken(db, id))
