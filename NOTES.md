@@ -65,7 +65,7 @@ A trainee's work:
 - A Method exercise doesn't warn that trainees may know its best plan. Remembering good choices is part of learning the method.
 - When two instructors' edits meet, the break keeps its letter. So if each removes a point before it, it ends up one stretch nearer the house. The second save is stopped once, with the new place shown.
 - The comparison shows minutes lost beside time spent. It goes by outcome, then by minutes spent or, under Method, by minutes lost, and then by name.
-- The comparison's bars and their key are shown together, and both are left out wherever the bars don't fit.
+- The comparison's bars and their key are shown together, and both are left out wherever the bars don't fit. That's in a window under 992 pixels wide, at the usual text size. A long name wraps to make room.
 - In the comparison, only full credit gets a place, or counts toward the quickest and the average time. Equal minutes share a place. Under Method, equal losses do, whatever the minutes spent.
 - An instructor's screen for an open or closed exercise lists its three costliest choices, live, under either ranking. A choice is one point, tested with the same stretches still possible. Everyone's tests count, whatever their outcome, and best choices are left out.
 - The choice with the greatest total loss comes first. Ties go to the point nearer the exchange, and then by the first and the last possible stretch in the same way.

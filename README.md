@@ -1,6 +1,6 @@
 # Where Is the Break
 
-A web app for training telephone line technicians. An instructor lays out a line from the exchange to a house, gives each test point a cost in minutes, and hides one break. Trainees listen for a dial tone at the points that they choose, and then name the broken stretch. Their review shows what each test ruled out, which told them nothing new, how many minutes each lost against the best choice, and how the best plan would have gone. Instructors follow the searches live, rank them by minutes spent or by method, and see the class's costliest choices.
+A web app for training telephone line technicians. An instructor lays out a line from the exchange to a house, gives each test point a cost in minutes, and hides one break. Trainees listen for a dial tone at the points that they choose, and then name the broken stretch. Their review shows what each test ruled out, which told them nothing new, how many minutes each lost against the best choice, and how the best plan would have gone. From then on, the exercise's card shows its par and how they measured up. Instructors follow the searches live, rank them by minutes spent or by method, and see the class's costliest choices.
 
 ## Starting it
 It's written in Stet, and its tests and `stet run --watch` need Node 22.15 or later. The page's tests need Chromium too.
@@ -15,7 +15,8 @@ NOTES.md has the rules and the open questions. In the code, start at src/search.
 - Have an admin choose "By invitation only" on People. Any diagnosis shows the break, so otherwise a trainee can look at it from a second account. Accounts that are already there keep working, so disable any that you don't know. The results show each trainee's email address under their name.
 - A demoted instructor may work on any open exercise, and may already know its break.
 - A copy keeps its original's break, so move it. You're warned before you open a draft that has the same point names and break as an open or closed exercise.
-- To grade choices and not luck, set "Ranked by" to Method before you open the exercise. The best choices depend only on the costs, and a review gives some away, so change a copy's costs as well as its break.
+- To grade choices and not luck, set "Ranked by" to Method before you open the exercise. The best choices depend only on the costs, and a review gives some away. There's no warning of that, so change a copy's costs as well as its break.
+- Par depends on where the break is, so don't read it out from your card. A trainee's card has no par or minutes lost until their review.
 - The points on a line need different names. Case, zero-width characters and soft hyphens are ignored, and any run of white space counts as one space. Other look-alikes, such as O and 0, count as different, so avoid those yourself.
 
 ## What's proved
@@ -41,10 +42,11 @@ For the replies behind the screens. Each is held to src/record.stet, which says 
 - While they work, they're sent that exercise's own points, costs and ranking, and their own readings. They get their review exactly when they've diagnosed or it has closed, and never the instructors' screen, which has the costliest choices.
 - The outcome in a review, the list or the comparison comes from that trainee's own saved work. It's full credit exactly when they named the break and their tests leave no other stretch.
 - Their minutes there are the sum of their tested points' costs. A test counts as nothing new exactly when an earlier one had settled its result.
-- A review has each test once, in order, with exactly the stretches that were possible before it and after it, and its loss and best point. Minutes lost, there and in the comparison, are the sum of those losses.
+- A card has par exactly when its reader is an instructor or has their review. A trainee's has their minutes against par exactly when it's full credit under Minutes spent, and their minutes lost exactly when it's under Method, they started and they have their review.
+- A review has each test once, in order, with exactly the stretches that were possible before it and after it, and its loss and best point. Minutes lost, there, on a card and in the comparison, are the sum of those losses.
 - The comparison has everyone who started, once, by outcome and then by minutes spent or, under Method, minutes lost. Full credit gets a place, and nothing else does. Fewer of those minutes get a better place, and equal ones share it. Under Method, full credit with nothing lost is in first place.
 - The standings have everyone who started, once, by full credits and then by "Behind the plan", with their sums over all of the exercises. Time spent, par and "Behind the plan" count only full credit.
-- The review, the comparison and the standings use the par that src/par.stet gives for that line and break, and the review has its tests. That this par is right is only tested.
+- The cards, the review, the comparison and the standings use the par that src/par.stet gives for that line and break, and the review has its tests. That this par is right is only tested.
 - The comparison, the standings and an instructor's look at a review have each trainee's work under that trainee's own name.
 
 For the costliest choices (src/debrief.stet):
@@ -74,7 +76,7 @@ These proofs trust Stet's store and its sign-in, take the caller's role as given
 - That saved work lasts through a change of role, and that a demoted instructor loses sight of what's hidden. That holds for a call that's on its way, too. Everything else about accounts is only tested too.
 - That a line is refused just when two of its names read the same, and that an older line with such names keeps working.
 - That par comes from the best plan, and that the outlooks in src/record.stet are the fewest minutes that any plan needs. Both are tried against every possible plan, for lines of up to seven points.
-- Everything on the page, including the quickest and average times and a trainee's running total, which it works out itself. That also covers keeping an unsaved line, drawing one that two instructors have changed, where a drawing is scrolled to, and which address goes with which trainee.
+- Everything on the page, including the quickest and average times and a trainee's running total, which it works out itself. That also covers keeping an unsaved line, drawing one that two instructors have changed, where a drawing is scrolled to, what fits in a narrow window, and which address goes with which trainee.
 - Calls made at once, screens that are out of date, lost replies, crashes and restarts.
 
 ## Ready-made parts
