@@ -9,7 +9,7 @@ It's written in Stet, and its tests and `stet run --watch` need Node 22.15 or la
 
 Open the address that it prints, sign in as that admin, and press New exercise. Until an admin closes joining, anyone else can join as a trainee, with a code that's mailed to them, and `stet run` prints that mail. Admins make instructors on the People screen, and can demote or disable each other. The server also starts with no settings, but then has no instructor.
 
-NOTES.md has the rules and the open questions. In the code, start at src/search.stet, src/losses.stet, src/state.stet and src/access.stet. The page is in site/. After a change, run `stet prove --thorough` and `stet test --thorough --scripts`, and `stet accept` if a saved type has changed.
+NOTES.md has the rules and the open questions, and REVIEWS.md has the bugs that reviews have found. In the code, start at src/search.stet, src/losses.stet, src/state.stet and src/access.stet. The page is in site/. After a change, run `stet prove --thorough` and `stet test --thorough --scripts`, and `stet accept` if a saved type has changed.
 
 ## Running a graded course
 - Have an admin choose "By invitation only" on People. Any diagnosis shows the break, so otherwise a trainee can look at it from a second account. Accounts that are already there keep working, so disable any that you don't know. The results show each trainee's email address under their name.
@@ -20,48 +20,58 @@ NOTES.md has the rules and the open questions. In the code, start at src/search.
 - The points on a line need different names. Case, zero-width characters and soft hyphens are ignored, and any run of white space counts as one space. Other look-alikes, such as O and 0, count as different, so avoid those yourself.
 
 ## What's proved
-For every change that the server can save (src/state.stet and src/rules.stet):
-- Only an instructor changes an exercise. It has one break, and never goes back a stage. Once it's opened, its line, costs, break and ranking stay as they are.
+These rules are about the server. Nothing on the page is proved. "Where the proofs stop", below, has the gaps that several rules share.
+
+Whatever the server saves (src/state.stet and src/rules.stet):
+- Only an instructor changes an exercise. It has one break, and never goes back a stage, as from closed to open. Once it's opened, its line, costs, break and ranking stay as they are.
 - A saved test has a tone if its point is before the break, and none if it's after.
-- A trainee adds only to their own work, and only while the exercise is open. No point is saved twice in it.
+- A trainee adds only to their own work, and only while the exercise is open. They can't test a point twice.
 - No test or diagnosis is changed or removed, and no test follows a diagnosis.
 - A diagnosis names a stretch that's on its line.
-- Only an admin changes who may join. While it's by invitation, only an instructor or an admin adds a new person's name. That no account is made without its name, and that a refused visitor is mailed no code, are only tested.
+- Only an admin changes who may join. While it's by invitation, only an instructor or an admin adds a new person's name. That no account is made without a name, and that a refused visitor is mailed no code, are only tested.
 
-For a trainee's two actions (src/fieldwork.stet):
-- A test or a diagnosis is accepted exactly when they're a trainee who hasn't diagnosed, the exercise is open, and they name an untested point or a stretch on its line.
-- It then saves the reading or the stretch that they asked for, and changes no other attempt.
+Testing and diagnosing (src/fieldwork.stet):
+- A trainee who hasn't diagnosed can test any untested point on an open exercise, or name any of its stretches. Every other test or diagnosis is refused.
+- What's saved is the point or the stretch that they asked for, and no other work changes.
 
-For minutes lost (src/losses.stet and src/par.stet):
-- A test loses its point's outlook less the best on offer, rounded up to a tenth. That's never negative, and it's 0.0 exactly when a test was needed and no other point was better. A test whose result was already settled loses its whole cost.
-- Its best point has the best outlook, with ties going to the more even split and then to the nearer point. There's none exactly when one stretch was left.
-- The same point after the same readings gets the same loss and best point, whatever its result.
+Minutes lost (src/losses.stet and src/par.stet). A point's *outlook* is its cost, plus the fewest minutes that are then needed, on average, to find the break.
+- A test loses the gap between its point's outlook and the best one on offer, rounded up to a tenth of a minute. That's never negative, and it's 0.0 exactly when a test was needed and no other point was better.
+- A test that told nothing new loses its whole cost.
+- The point that a review calls best has the best outlook. A tie goes to the more even split, and then to the point nearer the exchange. No point is best exactly when one stretch was left.
+- Luck plays no part. The same point after the same readings gets the same loss and best point, whatever its result.
 
-For the replies behind the screens. Each is held to src/record.stet, which says what the saved rows earn, apart from the code:
-- A trainee's list has every opened exercise and no draft, and they can open just those.
-- While they work, they're sent that exercise's own points, costs and ranking, and their own readings. They get their review exactly when they've diagnosed or it has closed, and never the instructors' screen, which has the costliest choices.
-- The outcome in a review, the list or the comparison comes from that trainee's own saved work. It's full credit exactly when they named the break and their tests leave no other stretch.
-- Their minutes there are the sum of their tested points' costs. A test counts as nothing new exactly when an earlier one had settled its result.
-- A card has par exactly when its reader is an instructor or has their review. A trainee's has their minutes against par exactly when it's full credit under Minutes spent, and their minutes lost exactly when it's under Method, they started and they have their review.
-- A review has each test once, in order, with exactly the stretches that were possible before it and after it, and its loss and best point. Minutes lost, there, on a card and in the comparison, are the sum of those losses.
-- The comparison has everyone who started, once, by outcome and then by minutes spent or, under Method, minutes lost. Full credit gets a place, and nothing else does. Fewer of those minutes get a better place, and equal ones share it. Under Method, full credit with nothing lost is in first place.
-- The standings have everyone who started, once, by full credits and then by "Behind the plan", with their sums over all of the exercises. Time spent, par and "Behind the plan" count only full credit.
-- The cards, the review, the comparison and the standings use the par that src/par.stet gives for that line and break, and the review has its tests. That this par is right is only tested.
-- The comparison, the standings and an instructor's look at a review have each trainee's work under that trainee's own name.
+What a trainee is sent. This and the results are checked against src/record.stet, a separate statement of what the saved work earns.
+- Their list has every open or closed exercise and no draft, and they can look at just those.
+- While they work, they get that exercise's points, costs and ranking, and their own readings.
+- They get their review exactly when they've diagnosed or the exercise has closed. They never get the instructors' screen for it, which has the comparison and the costliest choices.
+- A review has the true break, and each test once, in order. With each test come the stretches that were possible before and after it, its loss and the best point.
+- Their card has par exactly when they have their review, and an instructor's always has it.
+- Under Minutes spent, their card has minutes over or under par exactly when they have full credit. Under Method, it has minutes lost exactly when they've started and have their review.
 
-For the costliest choices (src/debrief.stet):
-- Of the tests that it's given, the list has up to three different choices, each with its true count and total, greatest first. None is a best choice, and any other is left out only for three that lost at least as much. Gathering everyone's tests, and the order of ties, are only tested.
+The results, in a review, on a card, in the comparison and in the standings:
+- A trainee gets full credit exactly when they named the break and their own tests leave no other stretch.
+- Their minutes spent are the sum of their tested points' costs, and their minutes lost are the sum of their tests' losses. A test counts as nothing new exactly when an earlier one had settled its result.
+- An exercise has the same par in all four.
+- The comparison has everyone who started, once, grouped by outcome. Within a group, fewer minutes come first: those spent or, under Method, those lost. The order of the groups is only tested.
+- Full credit gets a place, and nothing else does. Fewer of those minutes get a better place, and equal ones share it. Under Method, full credit with nothing lost is in first place.
+- The standings have everyone who started, once, by full credits and then by "Behind the plan". Their figures add up all of the exercises, though time spent, par and "Behind the plan" count only those with full credit.
+- Instructors get each trainee's work under that trainee's own name.
 
-For the warning about a known break (src/authoring.stet):
-- The server names another open or closed exercise with the same names and break exactly when there is one. Comparing the names, and showing the warning, are only tested.
+Two aids for instructors, each proved in part:
+- The costliest choices (src/debrief.stet). From a set of tests, up to three different choices are picked, each with its true count and total loss, greatest first. None is a best choice, and any other is left out only for three that lost at least as much. Gathering the class's tests, ordering ties and passing the list to the screen are only tested.
+- The warning about a known break (src/authoring.stet). The server names another open or closed exercise with the same point names and break exactly when there is one. Deciding whether two names are the same is only tested.
 
-For what's hidden from a trainee (src/secrecy.stet):
-- The replies to the list, an exercise's screen, a test and a diagnosis, including their refusals, don't depend on a draft or on another trainee's work. Nor do they depend on a break, until the trainee diagnoses or its exercise closes.
-- After an accepted test, those replies tell only which side of that point the break is on. After an accepted diagnosis, they uncover only that exercise's break. After a refusal, they tell nothing more.
+What's hidden from a trainee (src/secrecy.stet). This covers four calls, with their refusals: the list, an exercise's screen, a test and a diagnosis.
+- Their replies tell nothing about a draft, or about another trainee's work.
+- Until the trainee diagnoses or the exercise closes, they learn only which side of each tested point the break is on.
+- A diagnosis uncovers only that exercise's break. A refused test or diagnosis uncovers nothing.
 
-The compiler also checks that only the functions listed in src/main.stet read a saved break or attempt, or work out the best plan that losses come from. Any code can still count those rows, or compare one with a guess, and a break has at most 21 places to be. Only the tests would catch a new call that did so.
-
-These proofs trust Stet's store and its sign-in, take the caller's role as given, and end where an export returns. They say nothing about the page, a call that panics, or timing. The secrecy proofs cover just those four calls, so a new one needs its own. They wouldn't notice an instructor's call that copied the break into something that trainees see.
+### Where the proofs stop
+- **That par is right is only tested.** So minutes over or under par, "Behind the plan" and the order of the standings are proved only if par is right.
+- **That outlooks use the fewest minutes that any plan needs is only tested.** Every loss and best point relies on that.
+- **That instructors get what they ask for is only tested.** The proofs would still pass if the standings were always refused, or if a draft were saved, or shown to its instructors, with the wrong break.
+- **A new call could leak a secret.** The compiler checks that only the functions listed in src/main.stet read a break or a trainee's work, or work out the best plan. But any code can still count those records, or compare one with a guess, and an instructor's call could copy the break into something that trainees see. Only the tests would catch those.
+- The proofs trust Stet's store and its sign-in, and take the caller's role as given. They say nothing about timing, or a call that panics.
 
 ## What's checked as it runs
 - That only an instructor sets someone else's name. This isn't proved, and is checked at each change, as the proved rules on saved data also are.
