@@ -39,3 +39,37 @@ I tried each of these, and none breaks a rule.
 - **A name can be invisible.** A lone soft hyphen is accepted as a trainee's name or a point's. A point can also be called "Exchange" or "House". Should those be refused?
 - **A trainee's card has no par until their review,** though the ticket asks for it on every card. Par would give away part of the break, so I'd keep that. It's the open question in NOTES.md.
 - **Three ways to first place that NOTES.md already allows still work.** While anyone may join, which is how a server starts, a second account at ann+2@example.com can diagnose blindly and see the break. A demoted instructor can use a break that they've seen. On a Method copy with the same costs, a trainee can repeat the plan from their earlier review, and lose 0.0.
+
+## 2027-01-08, a second review, of b8477bc
+Two more small bugs, both in the editor. The code hasn't changed since the review above, so I looked where it didn't, and didn't retry its bugs. I found no way to gain a role, no lost test, no leak between accounts and no panic.
+
+### What I tried
+All of this was on the built server, with Chromium for the page.
+- Accounts: invitations that were repeated, withdrawn, disabled or used twice, an instructor acting on an invited admin, and two admins demoting each other at once, 30 times. Also joining, resetting and changing a password, odd addresses, and an ADMIN_EMAIL that's already taken.
+- A mail relay that refuses, defers, hangs or is down, with a restart while mail was waiting. The good mail all arrived, once.
+- An upgrade from the release before 1b88620, with pages left open, an unused invitation, and a line whose names now count as the same.
+- Signing out with other tabs open or the server down, a session that ends during an edit, and nine tabs at once.
+- Tests and a diagnosis made offline, edits during a slow save, a held Enter key, and jumping between exercises by the browser's history.
+- Reordering points, templates, odd minutes, "Keep mine" and "Use theirs", and a draft that's changed, opened or deleted under another instructor.
+- Sorting by every column, paging and searching, with over 25 trainees. Also right-to-left and HTML-like names, dark mode, and a 20-point review on a phone.
+- 100 trainees, 150 lines of 20 points and 60,000 tests. The lists took under 50 ms, a test took under 10 ms with 80 trainees' lists kept live, and a restart took 0.3 s.
+
+I couldn't try a backup, since `stet deploy docker` doesn't run with this copy of Stet.
+
+### Bugs, worst first
+1. **"Use theirs" moves a break that neither instructor moved.**
+   - Input: Ines and Omar both edit the draft Mill Lane. Ines removes P2. Omar sets P2 to 9 minutes, and saves. Ines presses Save draft, is told that P2 has changed, presses "Use theirs", and saves again.
+   - Right: Omar's line, with the break still between P3 and P4, where both of them had it. NOTES.md does let a break keep its letter when edits meet, but then the save is stopped "with the new place shown". This stop shows "between P3 and P4".
+   - Seen: P2 comes back, and the break is saved "between P2 and P3". The editor redraws it after "Use theirs", but there's no notice and no further stop.
+2. **On a phone, the reason for a refused save is behind the navigation bar.**
+   - Input: on a screen of 390 by 844, edit the draft Mill Lane, and rename P2 to P1. Scroll until Save draft is just above the bar, and tap it.
+   - Right: "Give each point a different name…" comes into sight, as it does at 1280 pixels wide, and as "Enter 1 to 480 minutes." does on the phone.
+   - Seen: only a pink edge shows, with no words, however often it's tapped. She has to scroll further to learn that nothing was saved. When two instructors change P1's minutes, that refusal is partly covered too, and its "Keep mine" and "Use theirs" stay a screen above.
+
+### For the owner to decide
+I tried each of these too.
+- **An admin's invitations outlast them.** One admin invites a new admin, and is then disabled. The link still works, and gives an admin's account. People does list it as invited. Should disabling someone end the invitations that they sent?
+- **People says "invited" when no link can work.** That's so if the relay refused the mail, which only the server's log tells, or if the person was disabled and then enabled. Should it say to invite them again?
+- **A demoted instructor's unsaved edit still shows the break.** Ines removes a point from a draft, leaves without saving, and is demoted. The exercise is opened, and she goes back to the editor's address. Under the refusal is "It's hidden in stretch C, between P3 and P4.", and those are the right points. NOTES.md accepts that she may know it. Should a demotion erase her edits?
+- **Unsaved edits are also erased when a session ends,** as after a password change on another device, if the page is reloaded before signing in again. A notice says that a change may not have been saved. That protects the break, but NOTES.md lists only saving, canceling and signing out.
+- **"Open this exercise?" doesn't mention its instructor's unsaved edits.** Ines moves a draft's break, leaves without saving, and opens the draft. It opens for good with the old break, which its screen does show. Should she be warned?
