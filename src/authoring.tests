@@ -642,3 +642,95 @@ test "however two instructors reshape a line, the editor says just what it draws
     }
   })
 }
+
+// ## Where the break goes when two instructors' edits meet
+
+// Ines leaves the editor without saving, and opens it again once `meanwhile` has happened.
+fn while_away(tab: BrowserTab, meanwhile: fn()) {
+  address = tab.address()
+  tab.click("Exercises")
+  meanwhile()
+  tab.visit(address)
+}
+
+fn is_stopped(tab: BrowserTab) -> Bool { tab.screen().contains("has changed since you opened it") }
+
+fn point_names(tab: BrowserTab) -> Text {
+  tab.texts(css(".stop b")).filter(name => name != "Exchange" and name != "House").join(" ")
+}
+
+// Returns where the editor or the draft's own screen says that the break is, as in "C, between P2
+// and P3."
+fn break_shown(tab: BrowserTab) -> Text? {
+  said =
+    tab.texts(css("main hgroup p")).filter_map(text => text.cut_text(" in stretch ").1.map(Text))
+  said.first().map(it => copy it)
+}
+
+test "Use theirs brings a point back, and leaves the break where both had it"
+    with scenarios, test_tabs {
+  set_time_limit(2m)
+  play(() => {
+    (mine, theirs) = two_editors()
+    number = each(2, 3, 4)
+    mine.click("Remove point {number}")
+    theirs.type("Minutes at point {number}", "9")
+    save_and_share(theirs)
+    for button in ["Save draft", "Use theirs", "Save draft"] { mine.click(button) }
+    expect mine.is_visible("The break is in stretch D, between P3 and P4.")
+    expect point_names(mine) == "P1 P2 P3 P4 P5"
+    expect mine.texts(css(".detail"))[number - 1] == "9 min"
+    if number == 2 {
+      expect mine.screen().contains("Par for this break is 47 min.")
+    }
+  })
+}
+
+test "Keep mine leaves a point out, and the break where both had it" with scenarios, test_tabs {
+  play(() => {
+    (mine, theirs) = two_editors()
+    mine.click("Remove point 2")
+    theirs.type("Minutes at point 2", "9")
+    save_and_share(theirs)
+    for button in ["Save draft", "Keep mine", "Save draft"] { mine.click(button) }
+    expect mine.is_visible("The break is in stretch C, between P3 and P4.")
+    expect point_names(mine) == "P1 P3 P4 P5"
+  })
+}
+
+test "a save that would move a colleague's break is stopped once, even if the editor was left"
+    with scenarios, test_tabs {
+  set_time_limit(2m)
+  play(() => {
+    (mine, theirs) = two_editors()
+    mine.click("Remove point 4")
+    theirs.click("Stretch E")
+    if each(true, false) {
+      while_away(mine, () => save_and_share(theirs))
+    } else {
+      save_and_share(theirs)
+    }
+
+    mine.click("Save draft")
+    expect is_stopped(mine)
+    theirs.reload()
+    expect point_names(theirs) == "P1 P2 P3 P4 P5"
+    expect theirs.is_visible("The break is in stretch E, between P4 and P5.")
+
+    shown = break_shown(mine) else panic("the editor shows a place")
+    mine.click("Save draft")
+    expect mine.is_visible("The break is in stretch {shown}") and point_names(mine) == "P1 P2 P3 P5"
+  })
+}
+
+test "a colleague's new title doesn't stop an edit that was left" with scenarios, test_tabs {
+  play(() => {
+    (mine, theirs) = two_editors()
+    mine.click("Remove point 2")
+    theirs.type("Title", "Mill Road")
+    while_away(mine, () => save_and_share(theirs))
+    mine.click("Save draft")
+    expect mine.texts(css("h1")) == ["Mill Road Draft"] and point_names(mine) == "P1 P3 P4 P5"
+    expect mine.is_visible("The break is in stretch C, between P3 and P4.")
+  })
+}
