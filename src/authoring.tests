@@ -734,3 +734,86 @@ test "a colleague's new title doesn't stop an edit that was left" with scenarios
     expect mine.is_visible("The break is in stretch C, between P3 and P4.")
   })
 }
+
+// A point's number, or a stretch's, which wraps round if the line is shorter.
+type Nth = Int where 0 <= it <= 5
+type Change = remove(Nth) | recost(Nth) | move_down(Nth) | hide(Nth) | add
+type Changes = List<Change> where 1 <= it.size <= 2
+
+// What's typed includes `mark`, so that two instructors never type the same.
+fn make_changes(tab: BrowserTab, changes: [Change], mark: Int) {
+  for i, change in changes {
+    size = tab.count(css(".point"))
+    match change {
+      :remove(nth) => tab.click("Remove point {nth % size + 1}")
+      :recost(nth) => tab.type("Minutes at point {nth % size + 1}", "{mark}")
+      :move_down(nth) => {
+        tab.click("Move {tab.value("Name of point {nth % (size - 1) + 1}")}")
+        for key in ["down", "enter"] { tab.press(key) }
+      }
+      :hide(nth) => tab.click("Stretch {Char(u8('A' + nth % (size + 1)))}")
+      :add => {
+        tab.click("Add a point")
+        tab.type("Name of point {size + 1}", "N{mark + i}")
+        tab.type("Minutes at point {size + 1}", "5")
+      }
+    }
+  }
+}
+
+// Like `break_shown`, without the letter.
+fn place_shown(tab: BrowserTab) -> Text? { break_shown(tab).map(it => Text(it["A, ".size..])) }
+
+// Whether the line that's drawn has a stretch such as "between P2 and P3."
+fn has_place(tab: BrowserTab, place: Str) -> Bool {
+  names = ["the exchange"] + point_names(tab).words().list().map(Text) + ["the house"]
+  any i in 1..names.size { place == "between {names[i - 1]} and {names[i]}." }
+}
+
+fn answer_questions(tab: BrowserTab, answer: Str) {
+  for within in List.filled_by(9, i => "li:nth-child({i + 1})") + ["hgroup", "form > :last-child"] {
+    button = css("{within} button", text: answer)
+    while tab.is_visible(button) { tab.click(button) }
+  }
+}
+
+// Ines and Omar each change Mill Lane. He saves, and then she does what it takes to.
+fn meet(hers: [Change], his: [Change], is_left: Bool, keeps_mine: Bool) {
+  (mine, theirs) = two_editors()
+  make_changes(mine, hers, 50)
+  make_changes(theirs, his, 60)
+  (her_place, his_place) = (place_shown(mine), place_shown(theirs))
+  if is_left { while_away(mine, () => save_and_share(theirs)) } else { save_and_share(theirs) }
+
+  var allowed: List<Text?> = [her_place, his_place]
+  for _ in 0..4 {
+    drawn = place_shown(mine)
+    mine.click("Save draft")
+    if mine.is_visible("Open to trainees") {
+      saved = place_shown(mine)
+      expect saved == drawn and allowed.has(saved)
+      if her_place == his_place and his_place is some(place) and has_place(mine, place) {
+        expect saved == place
+      }
+
+      return
+    }
+
+    expect is_stopped(mine) or place_shown(mine) is none
+    if place_shown(mine) is none { mine.click("Stretch A") }
+    allowed.push(place_shown(mine))
+    answer_questions(mine, if keeps_mine { "Keep mine" } else { "Use theirs" })
+  }
+
+  panic("her save is never let through")
+}
+
+test "a break is only saved where an instructor put it, or where a stopped save has shown it" (
+  hers: Changes,
+  his: Changes,
+  is_left: Bool,
+  keeps_mine: Bool,
+) with scenarios, test_tabs {
+  set_time_limit(10m)
+  play(() => meet(hers, his, is_left, keeps_mine))
+}
