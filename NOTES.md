@@ -20,6 +20,7 @@ Who may see and do what:
 The line:
 - Every line has exactly one break, on one of its stretches.
 - Points before the break always have a tone, and points after it never do.
+- A break is never saved where neither instructor put it, unless a stopped save has first shown that place. That holds whether or not the editor was left, and after "Keep mine" or "Use theirs".
 - Once an exercise is open, its line, its costs, its break and its ranking never change.
 - An exercise goes from draft to open to closed, and never back.
 
@@ -63,7 +64,9 @@ A trainee's work:
 - An exercise can be deleted only until a trainee has tested or diagnosed on it. Each trainee gets one attempt, so to run it again, make a copy. A copy has the same break until it's moved.
 - If a draft has the same point names, in the same order, and the same break as an open or closed exercise, "Open this exercise?" warns of that, and names one such exercise. Names are compared as they are within a line. Titles, reports, kinds, costs and rankings make no difference, and the instructor may still open it.
 - A Method exercise doesn't warn that trainees may know its best plan. Remembering good choices is part of learning the method.
-- When two instructors' edits meet, the break keeps its letter. So if each removes a point before it, it ends up one stretch nearer the house. The second save is stopped once, with the new place shown.
+- When two instructors' edits meet, the break goes by whoever moved it, and stays between the same two points. If they gave it different new letters, the editor asks whose to keep. A point that "Use theirs" brings back into its stretch leaves it where the colleague has it.
+- If its two points are no longer neighbors, the break stays beside the one that was nearer the exchange, or else beside the other. With neither left it keeps its letter, and the editor asks for it again if the line is too short for that.
+- A save is stopped once for any change that a colleague makes while the editor is open. An edit that was left is stopped only if both changed the same thing, if the break is now where neither put it, or if it would undo the colleague's move. A stopped save says where the break will be.
 - The comparison shows minutes lost beside time spent. It goes by outcome, then by minutes spent or, under Method, by minutes lost, and then by name.
 - The comparison's bars and their key are shown together, and both are left out wherever the bars don't fit. That's in a window under 992 pixels wide, at the usual text size. A long name wraps to make room.
 - In the comparison, only full credit gets a place, or counts toward the quickest and the average time. Equal minutes share a place. Under Method, equal losses do, whatever the minutes spent.

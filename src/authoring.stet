@@ -5,6 +5,7 @@ import server/backend { Staff, Tx, User }
 import server/private_rows { Private }
 import ../share/exercise { Ranking, Report, Stage, Title }
 import ../share/line { Point, Points }
+import ../share/placing { Place, Placing }
 import ./access
 import ./record
 import ./state { Exercise, State }
@@ -16,6 +17,10 @@ pub data Design {
   points: Points,
   broken: Size,
   ranking: Ranking = :minutes_spent,
+
+  // In an edit, this has the last word on where the break goes. It's never saved, so the form
+  // never finds that a colleague has changed it.
+  placing: Placing? = none,
 }
 
 // An exercise as an instructor saw it. Opening or deleting it is refused if any of this has
@@ -72,7 +77,12 @@ export mutation update(staff: Staff, edit db: State, id: Text, change: Edit<Desi
     )
   }
 
-  design = change.over(saved.design)
+  var design = change.over(saved.design)
+  if design.placing.take() is some(placing) {
+    theirs = Place.on(saved.design.points, saved.design.broken)
+    design.broken = placing.stretch_on(design.points, design.broken, theirs)
+  }
+
   save_draft(edit db, id, design)
   design
 }
@@ -117,7 +127,7 @@ pub fn find(db: State, user: User, id: Str) -> Authored? {
 
 fn save_draft(edit db: State, id: Str, design: Design) {
   check_design(design)
-  Design { title, report, points, broken, ranking } = design
+  Design { title, report, points, broken, ranking, .. } = design
   db.exercises.put(id, Exercise { title, report, points, stage: :draft, ranking })
   db.breaks.put(id, Private(id, broken))
 }

@@ -1,4 +1,4 @@
-import test_tabs { BrowserTab, css }
+import test_tabs { BrowserTab, css, role }
 import server/scenarios { TestClient, becomes_true, kill, start, wait }
 import ../share/line { points_costing }
 import ./account { joined, sign_in_by_form, signed_in }
@@ -615,12 +615,13 @@ test "the editor asks for the break again if a colleague removes its stretch"
   })
 }
 
-type Reshaping = longest | shortest | break_at_house
+type Reshaping = longest | shortest | without_last | break_at_house
 
 fn reshape(tab: BrowserTab, reshaping: Reshaping) {
   match reshaping {
     :longest => add_points(tab, 15)
     :shortest => for _ in 0..4 { tab.click("Remove point 1") }
+    :without_last => tab.click("Remove point 5")
     :break_at_house => tab.click("Stretch F")
   }
 }
@@ -633,6 +634,12 @@ test "however two instructors reshape a line, the editor says just what it draws
     reshape(mine, Reshaping.all[each(0..Reshaping.all.size)])
     reshape(theirs, Reshaping.all[each(0..Reshaping.all.size)])
     save_and_share(theirs)
+
+    // Between them they may have removed every point.
+    if mine.count(css(".point")) == 0 {
+      expect mine.is_visible("Start from Short drop") and not mine.is_visible("The line")
+      return
+    }
 
     expect Set.of(mine.texts(css(".tag"))).size == mine.count(css(".point")) + 1
     said = mine.texts(css("hgroup [role=status]"))[0]
@@ -717,9 +724,10 @@ test "a save that would move a colleague's break is stopped once, even if the ed
     expect point_names(theirs) == "P1 P2 P3 P4 P5"
     expect theirs.is_visible("The break is in stretch E, between P4 and P5.")
 
-    shown = break_shown(mine) else panic("the editor shows a place")
+    expect mine.has_text(role(:alert), "The break will be in stretch D, between P3 and P5.")
     mine.click("Save draft")
-    expect mine.is_visible("The break is in stretch {shown}") and point_names(mine) == "P1 P2 P3 P5"
+    expect mine.is_visible("The break is in stretch D, between P3 and P5.")
+    expect point_names(mine) == "P1 P2 P3 P5"
   })
 }
 
@@ -732,6 +740,56 @@ test "a colleague's new title doesn't stop an edit that was left" with scenarios
     mine.click("Save draft")
     expect mine.texts(css("h1")) == ["Mill Road Draft"] and point_names(mine) == "P1 P3 P4 P5"
     expect mine.is_visible("The break is in stretch C, between P3 and P4.")
+  })
+}
+
+test "a stop that's due still comes after more changes to the line, or a refused field"
+    with scenarios, test_tabs {
+  set_time_limit(2m)
+  play(() => {
+    (mine, theirs) = two_editors()
+    mine.click("Remove point 4")
+    theirs.click("Stretch E")
+    while_away(mine, () => save_and_share(theirs))
+    if each(true, false) {
+      mine.click("Remove point 1")
+    } else {
+      mine.type("Minutes at point 1", "0")
+      mine.click("Save draft")
+      mine.type("Minutes at point 1", "4")
+    }
+
+    mine.click("Save draft")
+    expect is_stopped(mine)
+    mine.click("Save draft")
+    expect mine.is_visible("Open to trainees") and place_shown(mine) == "between P3 and P5."
+  })
+}
+
+test "a save that a colleague's overtakes is stopped just once" with scenarios, test_tabs {
+  play(() => {
+    (mine, theirs) = two_editors()
+    mine.click("Remove point 4")
+    theirs.click("Stretch E")
+    mine.set_network(:late_request(1s))
+    mine.click("Save draft")
+    save_and_share(theirs)
+    expect mine.has_text(role(:alert), "The break will be in stretch D, between P3 and P5.")
+    mine.click("Save draft")
+    expect mine.is_visible("The break is in stretch D, between P3 and P5.")
+  })
+}
+
+test "a colleague's break isn't carried over to a template's points unseen"
+    with scenarios, test_tabs {
+  play(() => {
+    (mine, theirs) = two_editors()
+    for _ in 0..5 { mine.click("Remove point 1") }
+    for button in ["Start from Town street", "Stretch D"] { mine.click(button) }
+    theirs.click("Stretch B")
+    while_away(mine, () => save_and_share(theirs))
+    mine.click("Save draft")
+    expect is_stopped(mine)
   })
 }
 
@@ -778,7 +836,8 @@ fn answer_questions(tab: BrowserTab, answer: Str) {
 }
 
 // Ines and Omar each change Mill Lane. He saves, and then she does what it takes to.
-fn meet(hers: [Change], his: [Change], is_left: Bool, keeps_mine: Bool) {
+// Returns where the break ends up.
+fn meet(hers: [Change], his: [Change], is_left: Bool, keeps_mine: Bool) -> Text? {
   (mine, theirs) = two_editors()
   make_changes(mine, hers, 50)
   make_changes(theirs, his, 60)
@@ -796,7 +855,7 @@ fn meet(hers: [Change], his: [Change], is_left: Bool, keeps_mine: Bool) {
         expect saved == place
       }
 
-      return
+      return saved
     }
 
     expect is_stopped(mine) or place_shown(mine) is none
@@ -815,5 +874,29 @@ test "a break is only saved where an instructor put it, or where a stopped save 
   keeps_mine: Bool,
 ) with scenarios, test_tabs {
   set_time_limit(10m)
-  play(() => meet(hers, his, is_left, keeps_mine))
+  play(() => { _ = meet(hers, his, is_left, keeps_mine) })
+}
+
+test "the break goes by whoever moved it, and stays between the same points"
+    with scenarios, test_tabs {
+  set_time_limit(5m)
+  cases: List<(Changes, Changes, Bool, Text)> = [
+    ([:remove(0)], [:remove(1)], true, "P3 and P4"),
+    ([:remove(2)], [:remove(3)], true, "P2 and P5"),
+    ([:remove(1)], [:hide(4)], true, "P3 and P4"),
+    ([:remove(1)], [:hide(4)], false, "P4 and P5"),
+    ([:remove(0)], [:hide(1)], false, "the exchange and P2"),
+    ([:remove(0)], [:hide(2)], true, "P2 and P3"),
+    ([:remove(3)], [:hide(0)], true, "the exchange and P1"),
+    ([:hide(0)], [:remove(3)], false, "the exchange and P1"),
+    ([:hide(4)], [:remove(0)], true, "P4 and P5"),
+    ([:hide(4)], [:remove(0)], false, "P3 and P4"),
+    ([:hide(2)], [:remove(0)], true, "P2 and P3"),
+    ([:remove(1), :hide(3)], [:remove(0)], true, "P4 and P5"),
+    ([:hide(5)], [:add], true, "P5 and N60"),
+  ]
+  play(() => {
+    (hers, his, keeps_mine, place) = cases[each(0..cases.size)]
+    expect meet(hers, his, true, keeps_mine) == "between {place}."
+  })
 }

@@ -4,30 +4,51 @@ import icons { Icon }
 import extra/sortable { Sortable }
 import ../../share/exercise { Ranking }
 import ../../share/line { Kind, Point, Points, max_points }
+import ../../share/placing { Place }
 import ../../src/authoring { Design }
 import ./diagram { Diagram, Skyline, StretchButton }
+import ./hiding
 import ./layout { Field }
 import ./templates { Template }
 import ./wording { between, letter }
 
-pub view DesignFields(edit design: Draft<Design>) {
-  live points = @design.points.map(point => sketch(point))
+pub view DesignFields(edit design: Draft<Design>, saved: Place? = none) {
+  live points = hiding.sketch(@design)
+  live chosen = hiding.chosen(@design, saved)
+
+  // Changes the points, and then has the break in `stretch`. That isn't a choice of its place, so
+  // a save that was going to be stopped still is.
+  fn reshape(stretch: Size?, change: fn()) {
+    was_settled = hiding.is_settled(@design, saved)
+    change()
+    if stretch is some(it) { hiding.choose(edit @design, saved, it) }
+    if not was_settled { @design.placing.switch(false) }
+  }
 
   // The break stays on the same length of cable, though that may now have another letter.
   fn remove_point(index: Int) {
-    _ = @design.points.remove(index)
-    if @design.broken.value() is some(broken) and broken > index { @design.broken.set(broken - 1) }
+    stretch = @chosen.map(it => if it > index { it - 1 } else { it })
+    reshape(stretch, () => { _ = @design.points.remove(index) })
   }
 
   fn move_point(move: sortable.Move<Int>) {
-    moved = @design.points.remove(move.from.index)
-    @design.points.insert(move.to.index, moved)
+    reshape(@chosen, () => {
+      moved = @design.points.remove(move.from.index)
+      @design.points.insert(move.to.index, moved)
+    })
   }
 
   fn add_point() {
-    edit point = @design.points.add()
-    point.id.set(Random.below(1 << 50))
-    point.kind.set(:pole)
+    reshape(@chosen, () => {
+      edit point = @design.points.add()
+      point.id.set(new_id())
+      point.kind.set(:pole)
+    })
+  }
+
+  // With a template's own ids, its points could be taken for the ones that were removed.
+  fn start_from(template: Points) {
+    reshape(@chosen, () => @design.points.set(template.map(it => Point { ..it, id: new_id() })))
   }
 
   <div class="about">
@@ -51,7 +72,7 @@ pub view DesignFields(edit design: Draft<Design>) {
     </p>
   </hgroup>
   if @points.is_empty() {
-    <Templates on.choose={@design.points.set(value)}/>
+    <Templates on.choose={start_from(value)}/>
   } else {
     <Sortable
       items={@points}
@@ -75,19 +96,16 @@ pub view DesignFields(edit design: Draft<Design>) {
     <small class="muted">"{@points.size} of {max_points} points"</small>
   </div>
   if not @points.is_empty() {
-    <BreakField points={@points} broken={edit @design.broken}/>
+    <BreakField
+      points={@points}
+      chosen={@chosen}
+      broken={edit @design.broken}
+      on.choose={hiding.choose(edit @design, saved, value)}
+    />
   }
 }
 
-// Fills in whatever hasn't been typed yet, so that the point can be drawn.
-fn sketch(point: Draft<Point>) -> Point {
-  Point {
-    id: point.id.value() else 0,
-    name: point.name.value() else "Unnamed",
-    kind: point.kind.value() else :pole,
-    minutes: point.minutes.value() else 1,
-  }
-}
+fn new_id() -> Int { Random.below(1 << 50) }
 
 view RankingField(edit ranking: Draft<Ranking>) {
   <label>
@@ -152,33 +170,30 @@ view PointFields(edit point: Draft<Point>, number: Int, on.remove) {
   </div>
 }
 
-view BreakField(points: [Point], edit broken: Draft<Size>) {
-  // A colleague's save can shorten the line, and leave the break beyond its end.
-  live chosen = if @broken.value() is some(it) and it <= points.size { some(it) } else { none }
-
+view BreakField(points: [Point], chosen: Size?, edit broken: Draft<Size>, on.choose: Size) {
   <div class="row">
     <hgroup>
       <h2>"The break"</h2>
       <p role="status" tabindex="-1" form-part={edit @broken}>
-        if @chosen is some(stretch) {
+        if chosen is some(stretch) {
           "It's hidden in stretch {letter(stretch)}, {between(points, stretch)}."
         } else {
           "Choose a stretch's letter to hide the break there."
         }
       </p>
     </hgroup>
-    <button type="button" class="end" on.click={@broken.set(Random.below(points.size + 1))}>
+    <button type="button" class="end" on.click={on.choose(Random.below(points.size + 1))}>
       <Icon name={icons.dices}/>"Pick at random"
     </button>
   </div>
   <div class="drawing">
-    <Diagram points={points} broken={@chosen}>
+    <Diagram points={points} broken={chosen}>
       view tag(stretch) {
         <StretchButton
           points={points}
           stretch={stretch}
-          is_chosen={@chosen == stretch}
-          on.click={@broken.set(stretch)}
+          is_chosen={chosen == stretch}
+          on.click={on.choose(stretch)}
         />
       }
       view detail(_, _) {}

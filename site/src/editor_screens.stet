@@ -1,11 +1,17 @@
 // Where an instructor lays out a new exercise, or changes a draft.
+import calls { Edit }
 import drafts
 import editing { Draft }
+import notices { Notices }
 import router
+import ../../share/line { Point }
+import ../../share/placing { Ends, Place }
 import ../../src/account
 import ../../src/authoring { Design }
 import ./design_fields { DesignFields }
+import ./hiding
 import ./layout { Shell }
+import ./wording { between, letter }
 
 view NewExercise() at "/new" in Shell {
   live is_instructor = await Server.account.is_instructor()
@@ -60,6 +66,21 @@ view CopyExercise(id: Text) at "/exercises/{id}/copy" in Shell {
 view EditExercise(id: Text) at "/exercises/{id}/edit" in Shell {
   live authored = await Server.authoring.one(id)
   var draft = Draft.of(@authored.design)
+  live saved = Place.on(@authored.design.points, @authored.design.broken)
+  live points = hiding.sketch(@draft)
+  live place = hiding.chosen(@draft, @saved).map(stretch => Place.on(@points, stretch))
+  var shown: Ends? = none  // by the last save that was stopped
+
+  // The form doesn't know when a merge has moved the break, so it may have let this press through.
+  fn save(change: Edit<Design>) {
+    if @place is some(place) and place.ends != @shown and not hiding.is_settled(@draft, @saved) {
+      fail calls.invalid(
+        "That wasn't saved, because this has changed since you opened it. Please check it and try again."
+      ).with_code("changed_elsewhere")
+    }
+
+    _ = await Server.authoring.update(id, change)
+  }
 
   <title>"Edit exercise"</title>
   <main class="flow">
@@ -71,15 +92,32 @@ view EditExercise(id: Text) at "/exercises/{id}/edit" in Shell {
       edits={edit @draft}
       key={id}
       on.submit={
-        await Server.authoring.update(id, form)
+        await save(form)
         router.push("/exercises/{id}")
       }
     >
       <drafts.Autosave name="exercise"/>
-      <DesignFields design={edit @draft}/>
+      <DesignFields design={edit @draft} saved={@saved}/>
       <Buttons on.cancel={router.push("/exercises/{id}")}/>
+      <Notices>
+        view show(notice) {
+          if notice.kind == :changed_elsewhere and notice.field is none {
+            <Stop reason={notice.text} points={@points} place={@place} on.show={@shown = value}/>
+          }
+        }
+      </Notices>
     </form>
   </main>
+}
+
+// Says that a colleague has changed the draft, and where that leaves the break.
+view Stop(reason: Str, points: [Point], place: Place?, on.show: Ends?) {
+  <p class="alert danger" on.mount={on.show(place?.ends)}>
+    {reason}
+    if place?.stretch is some(stretch) {
+      " The break will be in stretch {letter(stretch)}, {between(points, stretch)}."
+    }
+  </p>
 }
 
 view Buttons(on.cancel) {
