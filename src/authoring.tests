@@ -1,4 +1,4 @@
-import test_tabs { BrowserTab, css, role }
+import test_tabs { BrowserTab, TabStorageArea, css, role }
 import server/scenarios { TestClient, becomes_true, kill, start, wait }
 import ../share/line { points_costing }
 import ./account { joined, sign_in_by_form, signed_in }
@@ -898,5 +898,43 @@ test "the break goes by whoever moved it, and stays between the same points"
   play(() => {
     (hers, his, keeps_mine, place) = cases[each(0..cases.size)]
     expect meet(hers, his, true, keeps_mine) == "between {place}."
+  })
+}
+
+// ## What's left on the device
+
+// All that the browser has stored, in every area.
+fn on_device(tab: BrowserTab) -> Text {
+  var stored = ""
+  for area in TabStorageArea.all {
+    for key in tab.stored_keys(area) { stored += tab.stored(area, key) else "" }
+  }
+
+  stored
+}
+
+test "saving or canceling erases edits that couldn't be put back, but not another draft's"
+    with scenarios, test_tabs {
+  set_time_limit(2m)
+  play(() => {
+    (mine, theirs) = two_editors()
+    (address, other_id) =
+      (mine.address(), signed_in("admin").send(Server.authoring.create(mill_lane())))
+    mine.visit("/exercises/{other_id}/edit")
+    mine.type("Title", "Back Lane")
+    mine.visit(address)
+    mine.click("Stretch A")
+    mine.type("Minutes at point 1", "99")
+    theirs.click("Remove point 1")
+    while_away(mine, () => save_and_share(theirs))
+    expect mine.is_visible("These couldn't be put back:")
+
+    for button in each(["Cancel"][..], ["Stretch A", "Save draft"][..]) { mine.click(button) }
+    wait(5s)
+    expect not on_device(mine).contains("It's hidden") and mine.stored_keys(:unsent).size == 1
+    mine.visit(address)
+    expect not mine.screen().contains("couldn't be put back")
+    mine.visit("/exercises/{other_id}/edit")
+    expect mine.value("Title") == "Back Lane"
   })
 }
