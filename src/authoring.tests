@@ -938,3 +938,42 @@ test "saving or canceling erases edits that couldn't be put back, but not anothe
     expect mine.value("Title") == "Back Lane"
   })
 }
+
+// How an editor comes to have an unsaved edit besides the one in its form.
+type Stray = from_closed_tab | in_open_tab | outdated
+
+test "no editor leaves anything that was typed in it on the device, once it's saved or canceled"
+    with scenarios, test_tabs {
+  set_time_limit(10m)
+  play(() => {
+    ines = signed_in("admin")
+    id = ines.send(Server.authoring.create(mill_lane()))
+    address = each("/new", "/exercises/{id}/copy", "/exercises/{id}/edit")
+    (tab, other) = (ines.open_tab(address), ines.open_tab(address))
+    for typist in [other, tab] {
+      if address == "/new" { typist.click("Start from Short drop") }
+      typist.type("Title", "Secret")
+      typist.type("Name of point 1", "Secret pole")
+      typist.click("Stretch A")
+    }
+
+    match Stray.all[each(0..Stray.all.size)] {
+      :from_closed_tab => other.close()
+      :in_open_tab => {}
+      :outdated => {
+        other.close()
+        shorter = Design { ..mill_lane(), points: mill_lane().points[1..].list() }
+        while_away(tab, () => {
+          _ = ines.send(Server.authoring.update(id, Edit.of(mill_lane(), shorter)))
+        })
+      }
+    }
+
+    wait(5s)
+    expect on_device(tab).contains("Secret")
+    tab.click(each("Save draft", "Cancel"))
+    wait(5s)
+    expect tab.address() != address
+    expect not on_device(tab).contains("Secret") and tab.stored_keys(:unsent).is_empty()
+  })
+}
