@@ -16,6 +16,7 @@ Who may see and do what:
 - Only an instructor lays out, changes, opens, closes or deletes an exercise. Instructors see every break and everyone's work, so they can't test or diagnose.
 - An admin is an instructor who also gives out roles.
 - A call goes by the role that its caller has once all of it has arrived.
+- After Save draft succeeds, or after Cancel, the device keeps nothing that was typed in that editor.
 
 The line:
 - Every line has exactly one break, on one of its stretches.
@@ -76,4 +77,5 @@ A trainee's work:
 - Someone who is promoted, demoted or disabled stays in the comparison and the standings, with their place.
 - The comparison, the standings and an instructor's look at a review show each trainee's email address with their name, even if they've since been promoted or disabled. It has no part in the order.
 - A demoted instructor may work on any open exercise, for full credit and a place, though they may know its break.
-- What's unsaved in the editor is kept on that device, and comes back when the editor is opened again. It holds the break, so it's erased when its instructor saves, cancels or signs out.
+- What's unsaved in the editor is kept on that device, and comes back when the editor is opened again. It holds the break, so it's erased when its instructor saves, cancels or signs out, and when their session ends.
+- Saving or canceling also erases the edits that the editor only lists, from a closed tab or that couldn't be put back. Edits to other drafts stay, and so does an editor that's still open in another tab.

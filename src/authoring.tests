@@ -926,7 +926,12 @@ test "saving or canceling erases edits that couldn't be put back, but not anothe
     mine.click("Stretch A")
     mine.type("Minutes at point 1", "99")
     theirs.click("Remove point 1")
-    while_away(mine, () => save_and_share(theirs))
+    mine.click("Exercises")
+    save_and_share(theirs)
+    for button in [css(`a[href="` + address.replace("/edit", "") + `"]`), "Edit"] {
+      mine.click(button)
+    }
+
     expect mine.is_visible("These couldn't be put back:")
 
     for button in each(["Cancel"][..], ["Stretch A", "Save draft"][..]) { mine.click(button) }
@@ -950,14 +955,15 @@ test "no editor leaves anything that was typed in it on the device, once it's sa
     id = ines.send(Server.authoring.create(mill_lane()))
     address = each("/new", "/exercises/{id}/copy", "/exercises/{id}/edit")
     (tab, other) = (ines.open_tab(address), ines.open_tab(address))
-    for typist in [other, tab] {
+    for (typist, text) in [(other, "Earlier"), (tab, "Secret")] {
       if address == "/new" { typist.click("Start from Short drop") }
-      typist.type("Title", "Secret")
-      typist.type("Name of point 1", "Secret pole")
+      typist.type("Title", text)
+      typist.type("Name of point 1", "{text} pole")
       typist.click("Stretch A")
     }
 
-    match Stray.all[each(0..Stray.all.size)] {
+    stray = Stray.all[each(0..Stray.all.size)]
+    match stray {
       :from_closed_tab => other.close()
       :in_open_tab => {}
       :outdated => {
@@ -973,7 +979,14 @@ test "no editor leaves anything that was typed in it on the device, once it's sa
     expect on_device(tab).contains("Secret")
     tab.click(each("Save draft", "Cancel"))
     wait(5s)
-    expect tab.address() != address
-    expect not on_device(tab).contains("Secret") and tab.stored_keys(:unsent).is_empty()
+    expect tab.address() != address and not on_device(tab).contains("Secret")
+    if stray == :in_open_tab {
+      // That's another editor, which is still in use.
+      expect other.value("Title") == "Earlier" and tab.stored_keys(:unsent).size == 1
+      other.click("Cancel")
+      wait(5s)
+    }
+
+    expect not on_device(tab).contains("Earlier") and tab.stored_keys(:unsent).is_empty()
   })
 }

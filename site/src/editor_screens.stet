@@ -16,6 +16,7 @@ import ./wording { between, letter }
 view NewExercise() at "/new" in Shell {
   live is_instructor = await Server.account.is_instructor()
   var draft = Draft<Design>.blank()
+  live editor = editor_screen()
 
   <title>"New exercise"</title>
   <main class="flow">
@@ -26,12 +27,12 @@ view NewExercise() at "/new" in Shell {
         key={1}
         on.submit={
           id = await Server.authoring.create(form)
-          router.push("/exercises/{id}")
+          @editor.leave("/exercises/{id}")
         }
       >
         <drafts.Autosave name="new exercise"/>
         <DesignFields design={edit @draft}/>
-        <Buttons on.cancel={router.push("/")}/>
+        <Buttons on.cancel={@editor.leave("/")}/>
       </form>
     } else {
       <p class="alert">"Only an instructor can lay out an exercise."</p>
@@ -43,6 +44,7 @@ view NewExercise() at "/new" in Shell {
 view CopyExercise(id: Text) at "/exercises/{id}/copy" in Shell {
   live original = await Server.authoring.one(id)
   var draft = Draft<Design>.blank().preset((edit blank) => blank.set(@original.design))
+  live editor = editor_screen()
 
   <title>"Copy exercise"</title>
   <main class="flow">
@@ -53,12 +55,12 @@ view CopyExercise(id: Text) at "/exercises/{id}/copy" in Shell {
       key={id}
       on.submit={
         copy_id = await Server.authoring.create(form)
-        router.push("/exercises/{copy_id}")
+        @editor.leave("/exercises/{copy_id}")
       }
     >
       <drafts.Autosave name="copy"/>
       <DesignFields design={edit @draft}/>
-      <Buttons on.cancel={router.push("/exercises/{id}")}/>
+      <Buttons on.cancel={@editor.leave("/exercises/{id}")}/>
     </form>
   </main>
 }
@@ -66,6 +68,7 @@ view CopyExercise(id: Text) at "/exercises/{id}/copy" in Shell {
 view EditExercise(id: Text) at "/exercises/{id}/edit" in Shell {
   live authored = await Server.authoring.one(id)
   var draft = Draft.of(@authored.design)
+  live editor = editor_screen()
   live saved = Place.on(@authored.design.points, @authored.design.broken)
   live points = hiding.sketch(@draft)
   live place = hiding.chosen(@draft, @saved).map(stretch => Place.on(@points, stretch))
@@ -93,12 +96,12 @@ view EditExercise(id: Text) at "/exercises/{id}/edit" in Shell {
       key={id}
       on.submit={
         await save(form)
-        router.push("/exercises/{id}")
+        @editor.leave("/exercises/{id}")
       }
     >
       <drafts.Autosave name="exercise"/>
       <DesignFields design={edit @draft} saved={@saved}/>
-      <Buttons on.cancel={router.push("/exercises/{id}")}/>
+      <Buttons on.cancel={@editor.leave("/exercises/{id}")}/>
       <Notices>
         view show(notice) {
           if notice.kind == :changed_elsewhere and notice.field is none {
@@ -118,6 +121,21 @@ view Stop(reason: Str, points: [Point], place: Place?, on.show: Ends?) {
       " The break will be in stretch {letter(stretch)}, {between(points, stretch)}."
     }
   </p>
+}
+
+// A form erases only the edit that it's showing. Its screen can have others, from a closed tab or
+// that couldn't be put back, and they may give away the break.
+helper editor_screen() {
+  var path = "/" + router.segments().join("/")
+
+  pub fn leave(to: Href) {
+    for unsaved in drafts.all.filter(it => it.path == @path) {
+      // Discarding one that another tab is using would empty that tab's form.
+      if unsaved.status != :elsewhere { drafts.discard(unsaved) }
+    }
+
+    router.push(to)
+  }
 }
 
 view Buttons(on.cancel) {
