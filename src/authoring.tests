@@ -571,14 +571,14 @@ test "what was typed can still be read after a colleague deletes the draft"
 
 // ## Two instructors in the editor at once
 
-fn two_editors() -> (BrowserTab, BrowserTab) {
+pub fn two_editors() -> (BrowserTab, BrowserTab) {
   mine = editor(signed_in("admin"), false)
   theirs = invited("omar", :instructor).0.open_tab(mine.address())
   (mine, theirs)
 }
 
 // Saves, and waits for that to reach the other editor, where it joins what's been changed there.
-fn save_and_share(tab: BrowserTab) {
+pub fn save_and_share(tab: BrowserTab) {
   tab.click("Save draft")
   expect tab.is_visible("Open to trainees")
   wait(5s)
