@@ -1,7 +1,8 @@
 // A refused save's reason can be read without scrolling.
-import test_tabs { BrowserTab, css }
-import server/scenarios
-import ./authoring { save_and_share, two_editors }
+import test_tabs { BrowserTab, css, open_tab }
+import server/scenarios { wait }
+import ./account { signed_in }
+import ./authoring { mill_lane, save_and_share, two_editors }
 import ./main { play }
 
 const phone_height = 844
@@ -56,6 +57,71 @@ test "on a phone, all of the refusal of a clashing edit comes into sight, at eac
       }
 
       for answer in ["Keep mine", "Use theirs"] { expect_in_sight(mine, answer, phone_height) }
+    }
+  })
+}
+
+// Each form, with entries that it refuses.
+table Refusal     | address: Str       | button: Str {
+  new_exercise    | "/new"             | "Save draft"
+  copy_exercise   | "/copy"            | "Save draft"
+  edit_exercise   | "/edit"            | "Save draft"
+  bad_minutes     | "/edit"            | "Save draft"
+  invitation      | "/people"          | "Invite"
+  new_password    | "/account"         | "Change password"
+  sign_in         | "/"                | "Sign in"
+  join            | "/"                | "Join"
+  reset_link      | "/forgot-password" | "Send a link"
+  choose_password | "/reset#nonsense"  | "Set password"
+}
+
+table entries(refusal: Refusal) -> List<(Text, Text)> {
+  :new_exercise                    => [("Title", "No points")]
+  :copy_exercise or :edit_exercise => [("Name of point 2", "P1")]
+  :bad_minutes                     => [("Minutes at point 5", "0")]
+  :invitation                      => [("Their name", "Twin"), ("Their email", "admin@example.com")]
+  :new_password                    => [("Current password", "wrong"), ("New password", "another-password")]
+  :sign_in                         => [("Email", "admin@example.com"), ("Password", "wrong")]
+  :join                            => [("Email", "ann@example.com"), ("Password", "a-password"), ("Name", " ")]
+  :reset_link                      => [("Email", "nonsense")]
+  :choose_password                 => [("Password", "a-password")]
+}
+
+fn open_form(refusal: Refusal) -> BrowserTab {
+  match refusal {
+    :new_exercise | :invitation | :new_password => signed_in("admin").open_tab(refusal.address)
+    :copy_exercise | :edit_exercise | :bad_minutes => {
+      ines = signed_in("admin")
+      ines.open_tab("/exercises/{ines.send(Server.authoring.create(mill_lane()))}{refusal.address}")
+    }
+    :sign_in | :join | :reset_link | :choose_password => open_tab(refusal.address)
+  }
+}
+
+test "every form's refusal comes into sight, whether it's sent by its button or by Enter"
+    with scenarios, test_tabs {
+  set_time_limit(2m)
+  play(() => {
+    refusal = Refusal.all[each(0..Refusal.all.size)]
+    tab = open_form(refusal)
+    if refusal == :join { tab.click("Create an account") }
+    typed = entries(refusal)
+    for (field, text) in typed { tab.type(field, text) }
+
+    // A phone, one with its keyboard up, and one on its side.
+    for (width, height) in [(390, phone_height), (390, 400), (844, 390)] {
+      tab.resize(width, height)
+      lower(tab, refusal.button, height)
+      tab.tap(refusal.button)
+      expect_in_sight(tab, css(".form-error, .field-error"), height)
+      wait(1m)
+
+      (field, _) = typed[typed.size - 1]
+      tab.focus(field)
+      lower(tab, field, height)
+      tab.press("enter")
+      expect_in_sight(tab, css(".form-error, .field-error"), height)
+      wait(1m)
     }
   })
 }
