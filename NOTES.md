@@ -49,6 +49,7 @@ A trainee's work:
 - A right answer that the tests didn't settle is a lucky guess. It gets no place, and ranks below every full credit and above a wrong answer.
 - A drawing that marks the break opens scrolled sideways to it. If a draft's break moves, the drawing follows, until its reader has scrolled it. After that, only they move it. A working trainee's drawing opens at the exchange.
 - On a phone, each person's buttons on People are together under their name.
+- On any form, a refused save's reason is scrolled into sight, clear of both bars. If several fields are refused, that's the first one's. The editor's questions about clashing edits come with the reason, under Save draft.
 - The page never scrolls down to the break, even where that's out of sight, as on a phone.
 - A test told them nothing new if their earlier tests had already settled its result. Its minutes still count.
 - Par is what the best plan spends on this break. That plan has the fewest minutes on average over all the stretches, so luck can beat par. Where two tests are equally good, it takes the one that splits the line more evenly, and then the one nearer the exchange.

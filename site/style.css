@@ -26,6 +26,9 @@
   }
 }
 
+/* What's scrolled into sight, such as a refusal, has to clear the bars at the top and the foot. */
+html { scroll-padding-block: 5rem }
+
 .sign-in { width: 100%; max-width: 24rem; margin-inline: auto }
 .signed-out { visibility: hidden }
 .sign-in-again { width: 26rem; border: 0; background: none; box-shadow: none }

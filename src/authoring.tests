@@ -829,10 +829,8 @@ fn has_place(tab: BrowserTab, place: Str) -> Bool {
 }
 
 fn answer_questions(tab: BrowserTab, answer: Str) {
-  for within in List.filled_by(9, i => "li:nth-child({i + 1})") + ["hgroup", "form > :last-child"] {
-    button = css("{within} button", text: answer)
-    while tab.is_visible(button) { tab.click(button) }
-  }
+  button = css("[role=alert]:last-child button", text: answer)
+  while tab.is_visible(button) { tab.click(button) }
 }
 
 // Ines and Omar each change Mill Lane. He saves, and then she does what it takes to.

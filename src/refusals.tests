@@ -49,6 +49,7 @@ test "on a phone, all of the refusal of a clashing edit comes into sight, at eac
     (mine, theirs) = two_editors()
     mine.type("Minutes at point 1", "5")
     theirs.type("Minutes at point 1", "6")
+    if each(false, true) { theirs.type("Title", "Mill Road") }  // which is marked at the page's top
     save_and_share(theirs)
     for _ in 0..2 {
       tap_save_above_the_bar(mine)
@@ -57,6 +58,7 @@ test "on a phone, all of the refusal of a clashing edit comes into sight, at eac
       }
 
       for answer in ["Keep mine", "Use theirs"] { expect_in_sight(mine, answer, phone_height) }
+      wait(1s)
     }
   })
 }

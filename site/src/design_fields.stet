@@ -174,7 +174,7 @@ view BreakField(points: [Point], chosen: Size?, edit broken: Draft<Size>, on.cho
   <div class="row">
     <hgroup>
       <h2>"The break"</h2>
-      <p role="status" tabindex="-1" form-part={edit @broken}>
+      <p role="status" aria-label="The break's place" tabindex="-1" form-part={edit @broken}>
         if chosen is some(stretch) {
           "It's hidden in stretch {letter(stretch)}, {between(points, stretch)}."
         } else {

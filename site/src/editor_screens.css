@@ -1,1 +1,2 @@
-form { max-width: none }
+form, .alert.danger { max-width: none }
+.question { display: grid; gap: 0.5rem; overflow-wrap: anywhere }

@@ -102,25 +102,32 @@ view EditExercise(id: Text) at "/exercises/{id}/edit" in Shell {
       <drafts.Autosave name="exercise"/>
       <DesignFields design={edit @draft} saved={@saved}/>
       <Buttons on.cancel={@editor.leave("/exercises/{id}")}/>
-      <Notices>
-        view show(notice) {
-          if notice.kind == :changed_elsewhere and notice.field is none {
-            <Stop reason={notice.text} points={@points} place={@place} on.show={@shown = value}/>
-          }
-        }
-      </Notices>
+      <StoppedSave points={@points} place={@place} on.show={@shown = value}/>
     </form>
   </main>
 }
 
-// Says that a colleague has changed the draft, and where that leaves the break.
-view Stop(reason: Str, points: [Point], place: Place?, on.show: Ends?) {
-  <p class="alert danger" on.mount={on.show(place?.ends)}>
-    {reason}
-    if place?.stretch is some(stretch) {
-      " The break will be in stretch {letter(stretch)}, {between(points, stretch)}."
+// Says that a colleague has changed the draft, and where that leaves the break. The questions about
+// clashing edits come here too, since their fields may be a screen away.
+view StoppedSave(points: [Point], place: Place?, on.show: Ends?) {
+  <Notices class="stopped-save stack">
+    view show(notice) {
+      if notice.kind != :changed_elsewhere { return }
+      if notice.field is none {
+        <p class="alert danger" on.mount={on.show(place?.ends)}>
+          {notice.text}
+          if place?.stretch is some(stretch) {
+            " The break will be in stretch {letter(stretch)}, {between(points, stretch)}."
+          }
+        </p>
+      } else if not notice.choices.is_empty() {
+        <div class="alert danger question">
+          <p>{notice.text}</p>
+          <div class="row"><notices.Buttons notice={notice}/></div>
+        </div>
+      }
     }
-  </p>
+  </Notices>
 }
 
 // A form erases only the edit that it's showing. Its screen can have others, from a closed tab or

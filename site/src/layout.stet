@@ -6,12 +6,14 @@ import widgets/dialog
 import widgets/menus
 import widgets/tooltips
 import ../../src/account
+import ./refusals { ShowRefusals }
 import ./sign_in { SignInAgain }
 
 // Goes around every screen.
 pub view Layout(children: view()) {
   <title>"Where Is the Break"</title>
   if Server.session_ended { <SignInAgain/> }
+  <ShowRefusals/>
 
   // An invisible screen keeps its typing and its scroll position.
   <div class.signed-out={Server.session_ended}>children()</div>
