@@ -8,6 +8,7 @@ import ./main { play }
 import ./people { id_of, invited }
 import ./reviews { fits }
 import ./exercises
+import ./standings
 
 pub fn table_rows(tab: BrowserTab, within: Str = "main") -> List<Text> {
   List.filled_by(tab.count(css("{within} tbody tr")), i => {
@@ -195,11 +196,13 @@ test "a long name and the largest figures don't push the bars out of sight"
 
 // ## Namesakes
 
-// Joins as Ann Lee, from this mailbox at example.com.
-fn ann_lee(mailbox: Str) -> TestClient {
+fn ann_lee(mailbox: Str) -> TestClient { joined_as("Ann Lee", mailbox) }
+
+// Joins from this mailbox at example.com.
+fn joined_as(name: Str, mailbox: Str) -> TestClient {
   (email, since) = ("{mailbox}@example.com", checkpoint())
-  anonymous().send(Server.account.join("Ann Lee", email, "a-password", none))
-  joining = Server.account.join("Ann Lee", email, "a-password", mailed_code(mailbox, since))
+  anonymous().send(Server.account.join(name, email, "a-password", none))
+  joining = Server.account.join(name, email, "a-password", mailed_code(mailbox, since))
   as_user(mailbox).with_login(anonymous().post_call(joining))
 }
 
@@ -263,5 +266,55 @@ test "all of a long address can be read on a phone" with scenarios, test_tabs {
       expect box.x >= 0.0 and box.x + box.width <= 360.0 and box.width >= 180.0
       expect not tab.overflows_horizontally(css("html, .address, :has(> .address)"))
     }
+  })
+}
+
+// ## Ties
+
+test "those who tie are in alphabetical order, and a name never beats a better result"
+    with scenarios, test_tabs {
+  set_time_limit(2m)
+  play(() => {
+    ines = signed_in("admin")
+    id = opened(ines, mill_lane())
+    for i, name in ["Zed", "Émile", "de Vries", "Bob", "ann"] {
+      work(joined_as(name, "t{i}"), id, [3, 1, 2], named: 3)
+    }
+
+    has_yan = each(false, true)
+    if has_yan { work(joined_as("Yan", "yan"), id, [3, 2], named: 3) }
+    var comparison = List<Text>(), standings = List<Text>()
+    if has_yan {
+      comparison.push("Yan yan@example.com | 1 | Full credit | 2 | 0 min | 34 min | 13.0 min")
+      standings.push("Yan yan@example.com | 1 | 1 | 0 min | 34 min | 8 min under | -8.0 min")
+    }
+
+    for who in ["ann t4", "Bob t3", "de Vries t2", "Émile t1", "Zed t0"] {
+      place = if has_yan { 2 } else { 1 }
+      comparison.push("{who}@example.com | {place} | Full credit | 3 | 0 min | 42 min | 0.0 min")
+      standings.push("{who}@example.com | 1 | 1 | 0 min | 42 min | On par | 0.0 min")
+    }
+
+    tab = ines.open_tab("/exercises/{id}")
+    expect table_rows(tab, within: "#comparison") == comparison
+    tab.click("Standings")
+    expect table_rows(tab) == standings
+  })
+}
+
+test "names that differ only in case or accents keep one order, whoever starts what"
+    with scenarios {
+  play(() => {
+    ines = signed_in("admin")
+    names: List<Text> = ["émile", "Emile", "E\u{301}MILE", "emile", "Emile"]
+    trainees = List.filled_by(names.size, i => joined_as(names[i], "t{i}"))
+    in_order = List.filled_by(names.size, i => id_of(ines, "t{i}"))
+    (first, second) = (opened(ines, mill_lane()), opened(ines, mill_lane()))
+    for trainee in trainees.reversed() { work(trainee, first, [0]) }
+    work(trainees[3], second, [0])
+
+    :teaching(_, found, _) = ines.send(Server.exercises.show(first)) else panic("they teach")
+    expect found.scores.map(it => copy it.trainee_id) == in_order
+    expect ines.send(Server.standings.list()).map(it => copy it.trainee_id) == in_order
   })
 }
