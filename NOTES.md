@@ -35,6 +35,7 @@ A trainee's work:
 - A trainee's minutes are the sum of their tested points' costs, on every screen.
 - Any par, minutes spent or minutes lost on a card is the same as in that exercise's review and comparison.
 - A test's loss depends only on the line's costs and that trainee's earlier readings, never on its own result. It's 0.0 exactly when no choice was better.
+- A name never affects a place, and orders only those who are otherwise tied.
 - Under Method, full credit from best choices alone takes first place, wherever the break is.
 
 ## Other rules
@@ -75,6 +76,7 @@ A trainee's work:
 - An instructor's screen for an open or closed exercise lists its three costliest choices, live, under either ranking. A choice is one point, tested with the same stretches still possible. Everyone's tests count, whatever their outcome, and best choices are left out.
 - The choice with the greatest total loss comes first. Ties go to the point nearer the exchange, and then by the first and the last possible stretch in the same way.
 - Standings go by the number of full credits, and then by "Behind the plan". Over a trainee's full credits, that adds minutes lost on Method exercises and minutes against par on the others, so it can be negative. It's blank with no full credit.
+- In both tables, those who tie go alphabetically, whatever the case and accents. Numbers in a name go by their value, and names that are then equal go by who joined first.
 - Someone who is promoted, demoted or disabled stays in the comparison and the standings, with their place.
 - The comparison, the standings and an instructor's look at a review show each trainee's email address with their name, even if they've since been promoted or disabled. It has no part in the order.
 - A demoted instructor may work on any open exercise, for full credit and a place, though they may know its break.

@@ -1,6 +1,8 @@
 // How instructors compare the trainees' work on an exercise.
 import calls
 import fields
+import unicode
+import extra/text_order
 import server/backend { Staff, User }
 import ../share/exercise { Outcome, Ranking, Tenths }
 import ./access
@@ -155,7 +157,14 @@ fn ranked(scores: [Score], ranking: Ranking) -> List<Score> {
 
   scores
     .map(score => Score { ..score, place: place_of(score, scores, ranking) })
-    .sorted_by(score => (Int(score.outcome), score.measure(ranking), score.name[..]))
+    .sorted_by(
+      score => (Int(score.outcome), score.measure(ranking), tie_order(score.name, score.trainee_id))
+    )
+}
+
+// Orders those who tie by name, whatever its case and accents, and then by when they joined.
+pub fn tie_order(name: Str, trainee_id: Str) -> (Text, Text) {
+  (text_order.sort_key(unicode.trim(name)), Text(trainee_id))
 }
 
 // Those who tie share a place.

@@ -306,7 +306,7 @@ test "names that differ only in case or accents keep one order, whoever starts w
     with scenarios {
   play(() => {
     ines = signed_in("admin")
-    names: List<Text> = ["émile", "Emile", "E\u{301}MILE", "emile", "Emile"]
+    names: List<Text> = ["émile", "Emile", "E\u{301}MILE", " emile", "Emile"]
     trainees = List.filled_by(names.size, i => joined_as(names[i], "t{i}"))
     in_order = List.filled_by(names.size, i => id_of(ines, "t{i}"))
     (first, second) = (opened(ines, mill_lane()), opened(ines, mill_lane()))

@@ -91,7 +91,9 @@ export query list(staff: Staff, db: State) -> List<Standing> {
     comes_once(standings.values(), who)
   }
 
-  standings.values().sorted_by(it => (-it.full_credits, it.behind_plan else 0, it.name[..]))
+  standings.values().sorted_by(
+    it => (-it.full_credits, it.behind_plan else 0, results.tie_order(it.name, it.trainee_id))
+  )
 }
 
 fn add_exercise(edit standings: Map<Text, Standing>, db: State, user: User, id: Str) {
