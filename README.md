@@ -13,8 +13,9 @@ NOTES.md has the rules and the open questions, and REVIEWS.md has the bugs that 
 
 ## Running a graded course
 - Have an admin choose "By invitation only" on People. Any diagnosis shows the break, so otherwise a trainee can look at it from a second account. Accounts that are already there keep working, so disable any that you don't know. The results show each trainee's email address under their name.
+- An invitation outlasts its sender's account. When you disable someone, check People for invitations that they sent. Invite again anyone whose link doesn't arrive or doesn't work.
 - A demoted instructor may work on any open exercise, and may already know its break.
-- A copy keeps its original's break, so move it. You're warned before you open a draft that has the same point names and break as an open or closed exercise.
+- A copy keeps its original's break, so move it. You're warned before you open a draft that has the same point names and break as an open or closed exercise. Deleting an exercise ends the warning about its break.
 - To grade choices and not luck, set "Ranked by" to Method before you open the exercise. The best choices depend only on the costs, and a review gives some away. There's no warning of that, so change a copy's costs as well as its break.
 - Par depends on where the break is, so don't read it out from your card. A trainee's card has no par or minutes lost until their review.
 - The points on a line need different names. Case, zero-width characters and soft hyphens are ignored, and any run of white space counts as one space. Other look-alikes, such as O and 0, count as different, so avoid those yourself.
@@ -52,14 +53,15 @@ The results, in a review, on a card, in the comparison and in the standings:
 - A trainee gets full credit exactly when they named the break and their own tests leave no other stretch.
 - Their minutes spent are the sum of their tested points' costs, and their minutes lost are the sum of their tests' losses. A test counts as nothing new exactly when an earlier one had settled its result.
 - An exercise has the same par in all four.
-- The comparison has everyone who started, once, grouped by outcome. Within a group, fewer minutes come first: those spent or, under Method, those lost. The order of the groups is only tested.
+- The comparison has everyone who started, once, grouped by outcome. Within a group, fewer minutes come first: those spent or, under Method, those lost. The order of the groups is only tested, and so is the alphabetical order of ties, here and in the standings.
 - Full credit gets a place, and nothing else does. Fewer of those minutes get a better place, and equal ones share it. Under Method, full credit with nothing lost is in first place.
 - The standings have everyone who started, once, by full credits and then by "Behind the plan". Their figures add up all of the exercises, though time spent, par and "Behind the plan" count only those with full credit.
 - Instructors get each trainee's work under that trainee's own name.
 
-Two aids for instructors, each proved in part:
+Three aids for instructors, each proved in part:
 - The costliest choices (src/debrief.stet). From a set of tests, up to three different choices are picked, each with its true count and total loss, greatest first. None is a best choice, and any other is left out only for three that lost at least as much. Gathering the class's tests, ordering ties and passing the list to the screen are only tested.
 - The warning about a known break (src/authoring.stet). The server names another open or closed exercise with the same point names and break exactly when there is one. Deciding whether two names are the same is only tested.
+- The break in two instructors' edits (share/placing.stet). Given that both had it between the same two points, and that those are still neighbors, that stretch is picked. Noting where each had it, saving the stretch that's picked, and every other case are only tested.
 
 What's hidden from a trainee (src/secrecy.stet). This covers four calls, with their refusals: the list, an exercise's screen, a test and a diagnosis.
 - Their replies tell nothing about a draft, or about another trainee's work.
@@ -86,6 +88,8 @@ What's hidden from a trainee (src/secrecy.stet). This covers four calls, with th
 - That saved work lasts through a change of role, and that a demoted instructor loses sight of what's hidden. That holds for a call that's on its way, too. Everything else about accounts is only tested too.
 - That a line is refused just when two of its names read the same, and that an older line with such names keeps working.
 - That par comes from the best plan, and that the outlooks in src/record.stet are the fewest minutes that any plan needs. Both are tried against every possible plan, for lines of up to seven points.
+- That a break is saved only where an instructor put it or a stopped save showed it, over made-up pairs of edits. It's the page that stops such a save.
+- That saving or canceling erases an editor's typing from the device, and that every form's refusal comes into sight on a phone (src/refusals.tests).
 - Everything on the page, including the quickest and average times and a trainee's running total, which it works out itself. That also covers keeping an unsaved line, drawing one that two instructors have changed, where a drawing is scrolled to, what fits in a narrow window, and which address goes with which trainee.
 - Calls made at once, screens that are out of date, lost replies, crashes and restarts.
 

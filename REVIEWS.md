@@ -1,4 +1,5 @@
 # Reviews
+The bugs below have been fixed, apart from the drawing that stops following the break. NOTES.md gives that as a known limit, and has the owner's answers to the questions.
 
 ## 2027-01-08, of b81e81e
 Four small bugs, all on instructors' screens. I found no wrong credit, minutes, par or place, no leak to a trainee, no lost test and no panic.
