@@ -2,12 +2,15 @@ import calls { Edit }
 import server/access_test { Customer }
 import server/scenarios { Reply, TestClient, anonymous, as_user, checkpoint }
 import server/two_worlds { Worlds }
-import ./account { joined, mailed_code, signed_in }
-import ./authoring { as_it_is, mill_lane, opened }
-import ./fieldwork { work }
+import ./account
+import ./authoring
+import ./fieldwork
 import ./main { play }
-import ./people { invited }
+import ./people
 import ./reset
+import ./helpers/lines { as_it_is, mill_lane, opened }
+import ./helpers/searches { work }
+import ./helpers/users { invited, joined, mailed_code, signed_in }
 
 // This fails if a user can see or change what's another's, or use what's only for staff. It finds
 // each export by itself. All trainees share the opened exercises.

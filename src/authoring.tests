@@ -1,36 +1,13 @@
 import test_tabs { BrowserTab, TabStorageArea, css, role }
 import server/scenarios { TestClient, becomes_true, kill, start, wait }
 import ../share/line { points_costing }
-import ./account { joined, sign_in_by_form, signed_in }
 import ./exercises
-import ./fieldwork { work }
 import ./main { play, play_on }
-import ./people { invited }
-import ./results { table_rows }
-import ./reviews { losses_shown }
-
-// Every set of these points adds up to different minutes. Unless you say otherwise, the break is in
-// stretch D, between P3 and P4.
-pub fn mill_lane(broken: Size = 3, ranking: Ranking = :minutes_spent) -> Design {
-  Design {
-    title: "Mill Lane",
-    report: "Dead since the storm.",
-    points: points_costing([4, 8, 32, 2, 16]),
-    broken,
-    ranking,
-  }
-}
-
-pub fn as_it_is(instructor: TestClient, id: Str) -> Seen<Authored> {
-  Seen.of(instructor.send(Server.authoring.one(id)))
-}
-
-// Creates an exercise, opens it and returns its id.
-pub fn opened(instructor: TestClient, design: Design) -> Text {
-  id = instructor.send(Server.authoring.create(design))
-  instructor.send(Server.authoring.open(as_it_is(instructor, id)))
-  id
-}
+import ./helpers/editor { copy_in_editor, editor, save_and_share, two_editors, while_away }
+import ./helpers/lines { as_it_is, line_named, mill_lane, opened }
+import ./helpers/screens { losses_shown, table_rows }
+import ./helpers/searches { work }
+import ./helpers/users { invited, joined, sign_in_by_form, signed_in }
 
 test "a trainee sees an exercise from when it's opened until it's deleted" with scenarios {
   play(() => {
@@ -81,13 +58,6 @@ test "a line needs its break on it, and points that can be told apart" {
   expect check_design(twins) fails e and e.message.contains("a different name")
   twins.points[1].id = 0
   expect check_design(twins) fails e and e.message.contains("twice")
-}
-
-// Returns a line whose points have these names, and whose break is in stretch B.
-fn line_named(names: [Text]) -> Design {
-  var points = points_costing(List.filled(names.size, 5))
-  for i, name in names { points[i].name = name }
-  Design { ..mill_lane(broken: 1), points }
 }
 
 test "two points can't differ by just their spacing, or by something invisible" {
@@ -245,13 +215,6 @@ test "a copy is a draft of its own, which can be changed and deleted" with scena
 }
 
 // ## A break that trainees may already know
-
-// Starts a copy of an exercise, and leaves it open in the editor.
-fn copy_in_editor(instructor: TestClient, id: Str) -> BrowserTab {
-  tab = instructor.open_tab("/exercises/{id}")
-  tab.click("Make a copy")
-  tab
-}
 
 test "a copy that keeps its break is opened after a warning" with scenarios, test_tabs {
   play(() => {
@@ -486,20 +449,6 @@ fn make_edit(tab: BrowserTab, editing: Editing) {
   }
 }
 
-// Opens the editor on a line that could be saved as it is.
-fn editor(instructor: TestClient, is_new: Bool) -> BrowserTab {
-  if not is_new {
-    id = instructor.send(Server.authoring.create(mill_lane()))
-    return instructor.open_tab("/exercises/{id}/edit")
-  }
-
-  tab = instructor.open_tab("/new")
-  tab.type("Title", "Mill Lane")
-  tab.click("Start from Town street")
-  tab.click("Stretch D")
-  tab
-}
-
 fn form_contents(tab: BrowserTab) -> List<Text> {
   var contents = tab.texts(css(".broken .tag")) + [tab.value("Title"), tab.value("Ranked by")]
   for number in 1..=tab.count(css(".point")) {
@@ -571,19 +520,6 @@ test "what was typed can still be read after a colleague deletes the draft"
 
 // ## Two instructors in the editor at once
 
-pub fn two_editors() -> (BrowserTab, BrowserTab) {
-  mine = editor(signed_in("admin"), false)
-  theirs = invited("omar", :instructor).0.open_tab(mine.address())
-  (mine, theirs)
-}
-
-// Saves, and waits for that to reach the other editor, where it joins what's been changed there.
-pub fn save_and_share(tab: BrowserTab) {
-  tab.click("Save draft")
-  expect tab.is_visible("Open to trainees")
-  wait(5s)
-}
-
 fn add_points(tab: BrowserTab, count: Int) {
   for _ in 0..count {
     tab.click("Add a point")
@@ -651,14 +587,6 @@ test "however two instructors reshape a line, the editor says just what it draws
 }
 
 // ## Where the break goes when two instructors' edits meet
-
-// Ines leaves the editor without saving, and opens it again once `meanwhile` has happened.
-fn while_away(tab: BrowserTab, meanwhile: fn()) {
-  address = tab.address()
-  tab.click("Exercises")
-  meanwhile()
-  tab.visit(address)
-}
 
 fn is_stopped(tab: BrowserTab) -> Bool { tab.screen().contains("has changed since you opened it") }
 

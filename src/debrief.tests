@@ -1,12 +1,13 @@
 import test_tabs { css }
 import server/scenarios { becomes_true }
 import ../share/line { points_costing }
-import ./account { joined, signed_in }
-import ./authoring { mill_lane, opened }
-import ./fieldwork { work }
+import ./authoring
 import ./main { play }
-import ./results { table_rows, work_as_a_class }
 import ./search { Suspects }
+import ./helpers/lines { mill_lane, opened }
+import ./helpers/screens { table_rows }
+import ./helpers/searches { work, work_as_a_class }
+import ./helpers/users { joined, signed_in }
 
 test "the three costliest choices are listed live, under either ranking" with scenarios, test_tabs {
   set_time_limit(2m)

@@ -2,13 +2,13 @@ import calls { Edit }
 import test_tabs { BrowserTab, css, open_tab }
 import server/scenarios { anonymous, becomes_true, kill, start, wait }
 import ../share/line { points_costing }
-import ./account { join_by_form, joined, signed_in }
-import ./authoring { Design, mill_lane, opened }
-import ./fieldwork { test_on_page, work }
+import ./authoring { Design }
 import ./main { play }
-import ./people { invited }
-import ./results { work_as_a_class }
-import ./reviews { fits }
+import ./people
+import ./helpers/lines { mill_lane, opened }
+import ./helpers/screens { cards, fits }
+import ./helpers/searches { test_on_page, work, work_as_a_class }
+import ./helpers/users { invited, join_by_form, joined, signed_in }
 
 test "a new trainee has no exercises yet, and a visitor can't ask" with scenarios, test_tabs {
   play(() => {
@@ -76,13 +76,6 @@ test "the list has a trainee's own progress, and the class's for an instructor"
 }
 
 // ## The figures on a card
-
-// Returns all that each card says under its title.
-fn cards(tab: BrowserTab) -> List<Text> {
-  List.filled_by(tab.count(css(".cards li")), i => {
-    tab.texts(css(".cards li:nth-child({i + 1}) :is(small, .progress > *)")).join(" | ")
-  })
-}
 
 test "a draft's par follows its saved line and break" with scenarios, test_tabs {
   play(() => {

@@ -1,21 +1,12 @@
 import tasks
 import test_tabs { BrowserTab, css }
 import server/scenarios { TestClient, kill, start, wait }
-import ./account { joined, signed_in }
-import ./authoring { as_it_is, mill_lane, opened }
+import ./authoring
 import ./exercises
 import ./main { play }
-
-// Tests these points in order, and then names a stretch if one is given.
-pub fn work(trainee: TestClient, id: Str, points: [Size], named: Size? = none) {
-  for point in points { trainee.send(Server.fieldwork.test_point(id, point)) }
-  if named is some(stretch) { trainee.send(Server.fieldwork.diagnose(id, stretch)) }
-}
-
-pub fn readings_of(trainee: TestClient, id: Str) -> List<(Int, Bool)> {
-  :working(job) = trainee.send(Server.exercises.show(id)) else panic("they've finished")
-  job.readings.map(reading => (Int(reading.point), reading.has_tone))
-}
+import ./helpers/lines { as_it_is, mill_lane, opened }
+import ./helpers/searches { expect_no_work, readings_of, test_on_page, work }
+import ./helpers/users { joined, signed_in }
 
 test "each trainee has just their own readings, which last through a restart" with scenarios {
   play(() => {
@@ -37,11 +28,6 @@ test "a repeated test, or one that's off the line, is refused and costs nothing"
     expect work(ann, id, [], named: 6) fails e and e.message == "That stretch isn't on this line."
     expect readings_of(ann, id) == [(4, false)]
   })
-}
-
-pub fn expect_no_work(client: TestClient, id: Str, reason: Str) {
-  expect work(client, id, [0]) fails e and e.message.contains(reason)
-  expect work(client, id, [], named: 0) fails e and e.message.contains(reason)
 }
 
 test "only a trainee who hasn't diagnosed can work, and only on an open exercise" with scenarios {
@@ -100,11 +86,6 @@ test "a test is saved once, even if the server crashes or its disk fails" with s
 }
 
 // ## Through the page
-
-pub fn test_on_page(tab: BrowserTab, point: Str) {
-  tab.click("Test {point}")
-  tab.click("Clip on and listen")
-}
 
 test "a trainee sees each result on the line, and their minutes add up" with scenarios, test_tabs {
   play(() => {

@@ -3,14 +3,15 @@
 import server/scenarios { TestClient }
 import ../share/exercise { Ranking, Tenths }
 import ../share/line { points_costing }
-import ./account { signed_in }
-import ./authoring { Design, mill_lane, opened }
+import ./authoring { Design }
 import ./exercises { Measure }
 import ./fieldwork
 import ./losses { Judgment, model_judgment }
 import ./main { play }
-import ./people { invited }
+import ./people
 import ./standings
+import ./helpers/lines { mill_lane, opened }
+import ./helpers/users { invited, signed_in }
 
 // With a short line and two equal costs, full credit and ties both come often.
 const costs: List<Int> = [5, 7, 5]

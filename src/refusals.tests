@@ -1,9 +1,11 @@
 // A refused save's reason can be read without scrolling.
 import test_tabs { BrowserTab, css, open_tab }
 import server/scenarios { wait }
-import ./account { signed_in }
-import ./authoring { mill_lane, save_and_share, two_editors }
+import ./authoring
 import ./main { play }
+import ./helpers/editor { save_and_share, two_editors }
+import ./helpers/lines { mill_lane }
+import ./helpers/users { signed_in }
 
 const phone_height = 844
 

@@ -1,22 +1,15 @@
 import test_tabs { BrowserTab, css }
 import server/scenarios { TestClient, anonymous, as_user, becomes_true, checkpoint }
 import ../share/line { points_costing }
-import ./account { joined, mailed_code, signed_in }
-import ./authoring { Design, as_it_is, mill_lane, opened }
-import ./fieldwork { work }
-import ./main { play }
-import ./people { id_of, invited }
-import ./reviews { fits }
+import ./authoring { Design }
 import ./exercises
+import ./main { play }
+import ./people
 import ./standings
-
-pub fn table_rows(tab: BrowserTab, within: Str = "main") -> List<Text> {
-  List.filled_by(tab.count(css("{within} tbody tr")), i => {
-    tab.texts(css("{within} tbody tr:nth-child({i + 1}) > *"))
-      .filter(cell => not cell.is_empty())
-      .join(" | ")
-  })
-}
+import ./helpers/lines { as_it_is, mill_lane, opened }
+import ./helpers/screens { fits, table_rows }
+import ./helpers/searches { work, work_as_a_class }
+import ./helpers/users { id_of, invited, joined, mailed_code, signed_in }
 
 test "the quickest full credit comes first, ahead of any quicker guess" with scenarios, test_tabs {
   play(() => {
@@ -80,18 +73,6 @@ test "a trainee can't open an instructor's review, even of their own search" wit
 }
 
 // ## Ranking by method
-
-// Six trainees work on Mill Lane. Returns Ann and Bob.
-pub fn work_as_a_class(id: Str) -> (TestClient, TestClient) {
-  (ann, bob) = (joined("ann"), joined("bob"))
-  work(ann, id, [3, 1, 2], named: 3)
-  work(bob, id, [3, 2], named: 3)
-  work(joined("cy"), id, [3, 0, 1, 2], named: 3)
-  work(joined("di"), id, [2, 0, 3, 4], named: 3)
-  work(joined("ed"), id, [2], named: 3)
-  work(joined("flo"), id, [0], named: 1)
-  (ann, bob)
-}
 
 test "under Method, places go by minutes lost, and equal losses share one"
     with scenarios, test_tabs {

@@ -1,21 +1,12 @@
 import test_tabs { BrowserTab, css }
 import server/scenarios { becomes_true }
 import ../share/line { max_points, points_costing }
-import ./account { joined, signed_in }
-import ./authoring { Design, mill_lane, opened }
-import ./fieldwork { test_on_page, work }
+import ./authoring { Design }
 import ./main { play }
-import ./people { invited }
-
-// What a review says about the choice of each test.
-pub fn losses_shown(tab: BrowserTab) -> List<Text> {
-  List.filled_by(tab.count(css("#search li")), i => {
-    tab.texts(css("#search li:nth-child({i + 1}) .loss > *")).join(": ")
-  })
-}
-
-// Time spent, minutes lost, the time that told nothing new, and par.
-pub fn totals_shown(tab: BrowserTab) -> List<Text> { tab.texts(css(".stats dd:not(.muted)")) }
+import ./helpers/lines { mill_lane, opened }
+import ./helpers/screens { fits, losses_shown, totals_shown }
+import ./helpers/searches { test_on_page, work }
+import ./helpers/users { invited, joined, signed_in }
 
 test "a review shows what each test ruled out, and which told nothing new"
     with scenarios, test_tabs {
@@ -185,12 +176,6 @@ test "an instructor sees a loss at once, and its trainee is sent none until thei
 }
 
 // ## On a small screen
-
-// Whether all that these select is inside the window, with nothing spilling out of it.
-pub fn fits(tab: BrowserTab, selectors: Str, width: F64) -> Bool {
-  tab.bounding_boxes(css(selectors)).all(box => box.x >= 0.0 and box.x + box.width <= width)
-    and not tab.overflows_horizontally(css("html, {selectors}"))
-}
 
 test "a walk along the longest line loses 49.9 minutes, and no figure is cut off on a phone"
     with scenarios, test_tabs {

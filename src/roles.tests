@@ -2,14 +2,16 @@
 import tasks
 import test_tabs { css }
 import server/scenarios { Call, Reply, TestClient, becomes_true }
-import ./account { joined, signed_in }
-import ./authoring { mill_lane, opened }
+import ./authoring
 import ./exercises
-import ./fieldwork { expect_no_work, readings_of, work }
+import ./fieldwork
 import ./main { play }
-import ./people { invited }
+import ./people
 import ./results
 import ./standings
+import ./helpers/lines { mill_lane, opened }
+import ./helpers/searches { expect_no_work, readings_of, work }
+import ./helpers/users { invited, joined, signed_in }
 
 fn comparison(instructor: TestClient, id: Str) -> List<Text> {
   :teaching(_, found, _) =

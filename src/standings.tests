@@ -1,10 +1,11 @@
 import test_tabs
 import server/scenarios
-import ./account { joined, signed_in }
-import ./authoring { mill_lane, opened }
-import ./fieldwork { work }
+import ./authoring
 import ./main { play }
-import ./results { table_rows, work_as_a_class }
+import ./helpers/lines { mill_lane, opened }
+import ./helpers/screens { table_rows }
+import ./helpers/searches { work, work_as_a_class }
+import ./helpers/users { joined, signed_in }
 
 test "standings add up each trainee's exercises, and are only for instructors"
     with scenarios, test_tabs {
