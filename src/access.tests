@@ -2,15 +2,13 @@ import calls { Edit }
 import server/access_test { Customer }
 import server/scenarios { Reply, TestClient, anonymous, as_user, checkpoint }
 import server/two_worlds { Worlds }
-import ./account
 import ./authoring
 import ./fieldwork
 import ./main { play }
 import ./people
-import ./reset
 import ./helpers/lines { as_it_is, mill_lane, opened }
 import ./helpers/searches { work }
-import ./helpers/users { invited, joined, mailed_code, signed_in }
+import ./helpers/users { invited, joined, signed_in }
 
 // This fails if a user can see or change what's another's, or use what's only for staff. It finds
 // each export by itself. All trainees share the opened exercises.
@@ -54,20 +52,12 @@ test "no call tells a trainee the address of a classmate who has worked" with sc
       _ = worlds.secretly_either(
         owner: admin,
         outsiders: [bo, cy],
-        () => diagnosis_by_ann(admin, id, "ann"),
-        () => diagnosis_by_ann(admin, id, "amy"),
+        () => invited("ann", name: "Ann").0.post_call(Server.fieldwork.diagnose(id, 3)),
+        () => invited("amy", name: "Ann").0.post_call(Server.fieldwork.diagnose(id, 3)),
       )
     },
     except: ["POST /_calls/account/sign_in"],
   )
-}
-
-fn diagnosis_by_ann(admin: TestClient, id: Str, mailbox: Str) -> Reply {
-  since = checkpoint()
-  admin.send(Server.people.invite("Ann", "{mailbox}@example.com", :trainee))
-  anonymous().send(Server.reset.set_password(mailed_code(mailbox, since), "a-password"))
-  signing_in = anonymous().post_call(Server.account.sign_in("{mailbox}@example.com", "a-password"))
-  as_user("ann").with_login(signing_in).post_call(Server.fieldwork.diagnose(id, 3))
 }
 
 test "no call tells a trainee whether another has tested" with scenarios {

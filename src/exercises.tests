@@ -5,7 +5,7 @@ import ../share/line { points_costing }
 import ./authoring { Design }
 import ./main { play }
 import ./people
-import ./helpers/lines { mill_lane, opened }
+import ./helpers/lines { longest_line, mill_lane, opened }
 import ./helpers/screens { cards, fits }
 import ./helpers/searches { test_on_page, work, work_as_a_class }
 import ./helpers/users { invited, join_by_form, joined, signed_in }
@@ -162,11 +162,8 @@ test "the costliest search's figures all fit on a phone" with scenarios, test_ta
   play(() => {
     (ranking, measure) =
       each((Ranking.method, "9462.9 min lost"), (Ranking.minutes_spent, "7680 min over"))
-    points = points_costing(List.filled(20, 480))
-    (id, ann) = (
-      opened(signed_in("admin"), Design { ..mill_lane(broken: 0, ranking: ranking), points }),
-      joined("ann"),
-    )
+    id = opened(signed_in("admin"), longest_line(0, minutes: 480, ranking: ranking))
+    ann = joined("ann")
     work(ann, id, List.filled_by(20, point => point), named: 0)
     tab = ann.open_tab("/")
     for width in [390, 320] {
@@ -223,10 +220,6 @@ test "a Method copy with the same costs and a new break has its own par, and ope
 
 // ## Where a long line is scrolled to
 
-fn long_line(broken: Size) -> Design {
-  Design { ..mill_lane(broken: broken), points: points_costing(List.filled(20, 5)) }
-}
-
 // Whether this part of the drawing shows without any sideways scrolling.
 fn is_in_sight(tab: BrowserTab, selector: Str) -> Bool {
   (frame, part) = (tab.bounding_box(css(".diagram")), tab.bounding_box(css(selector)))
@@ -243,7 +236,7 @@ test "a break near the house is in sight, once it may be known" with scenarios, 
   set_time_limit(2m)
   play(() => {
     ines = signed_in("admin")
-    id = opened(ines, long_line(18))
+    id = opened(ines, longest_line(18))
     tab = joined("ann").open_tab("/exercises/{id}")
     expect is_in_sight(tab, exchange)
     for number in [10, 15, 18, 19] { test_on_page(tab, "P{number}, 5 min") }
@@ -274,8 +267,8 @@ test "every drawing opens with its break in sight, wherever that is" with scenar
     cases: List<(Int, Size)> = [(641, 0), (641, 6), (641, 20), (1280, 12), (1280, 13), (1280, 20)]
     for (width, broken) in cases {
       for window in [office, tab] { window.resize(width, 800) }
-      id = opened(ines, long_line(broken))
-      draft_id = ines.send(Server.authoring.create(long_line(broken)))
+      id = opened(ines, longest_line(broken))
+      draft_id = ines.send(Server.authoring.create(longest_line(broken)))
       work(ann, id, [0])
       for path in [id, "{id}/trainees/{ann_id}", "{id}/copy", draft_id, "{draft_id}/edit"] {
         office.visit("/exercises/{path}")
@@ -294,7 +287,7 @@ test "the page never scrolls down to the break" with scenarios, test_tabs {
   play(() => {
     (ines, (ann, ann_id)) = (signed_in("admin"), invited("ann"))
     (id, draft_id) =
-      (opened(ines, long_line(18)), ines.send(Server.authoring.create(long_line(18))))
+      (opened(ines, longest_line(18)), ines.send(Server.authoring.create(longest_line(18))))
     work(ann, id, [0], named: 18)
     for (client, path) in [
       (ann, id),
@@ -314,7 +307,7 @@ test "the editor opens on a break that hasn't been saved yet" with scenarios, te
   set_time_limit(2m)
   play(() => {
     ines = signed_in("admin")
-    tab = ines.open_tab("/exercises/{ines.send(Server.authoring.create(long_line(20)))}/edit")
+    tab = ines.open_tab("/exercises/{ines.send(Server.authoring.create(longest_line(20)))}/edit")
     for letter in ["A", "R"] {
       tab.click("Stretch {letter}")
       tab.reload()
@@ -327,7 +320,8 @@ test "no live update moves a drawing that its reader has scrolled" with scenario
   set_time_limit(2m)
   play(() => {
     (ines, (ann, ann_id)) = (signed_in("admin"), invited("ann"))
-    (id, draft_id) = (opened(ines, long_line(18)), ines.send(Server.authoring.create(long_line(0))))
+    (id, draft_id) =
+      (opened(ines, longest_line(18)), ines.send(Server.authoring.create(longest_line(0))))
     work(ann, id, [0])
     tabs = [id, "{id}/trainees/{ann_id}", draft_id, "{draft_id}/edit"].map(
       path => ines.open_tab("/exercises/{path}")
@@ -343,7 +337,7 @@ test "no live update moves a drawing that its reader has scrolled" with scenario
     before = tabs.map(tab => (tab.screen(), tab.bounding_box(css(exchange)).x))
     work(ann, id, [19], named: 5)
     ines.send(Server.authoring.close(id))
-    _ = ines.send(Server.authoring.update(draft_id, Edit.of(long_line(0), long_line(20))))
+    _ = ines.send(Server.authoring.update(draft_id, Edit.of(longest_line(0), longest_line(20))))
     wait(5s)
     for i, (screen, x) in before {
       expect tabs[i].screen() != screen and tabs[i].bounding_box(css(exchange)).x == x
@@ -359,7 +353,7 @@ test "a working trainee's screen is the same wherever the break is" with scenari
     breaks: List<Size> = [1, 14, 20]
     sights = breaks.map(broken => {
       ines.send(Server.people.set_role(ann_id, :instructor))
-      tab = ann.open_tab("/exercises/{opened(ines, long_line(broken))}")
+      tab = ann.open_tab("/exercises/{opened(ines, longest_line(broken))}")
       ines.send(Server.people.set_role(ann_id, :trainee))
       wait(5s)
       expect tab.is_visible("Name this stretch") and is_in_sight(tab, exchange)

@@ -11,6 +11,7 @@ import ./main { play }
 import ./people
 import ./standings
 import ./helpers/lines { mill_lane, opened }
+import ./helpers/screens { teaching }
 import ./helpers/users { invited, signed_in }
 
 // With a short line and two equal costs, full credit and ties both come often.
@@ -192,7 +193,7 @@ fn Sheet.ranked_by(self) -> Tenths {
 }
 
 fn expect_comparison(admin: TestClient, pupils: [Pupil], id: Str, which: Which) {
-  :teaching(_, found, _) = admin.send(Server.exercises.show(id)) else panic("an admin teaches")
+  found = teaching(admin, id).results
   begun = pupils.map(it => it.sheets[which]).filter(it => it.outcome != :not_started)
   times = begun.filter(it => it.outcome == :full).map(it => it.ranked_by()).sorted()
   expect found.scores.size == begun.size
@@ -236,8 +237,7 @@ fn expect_costliest(admin: TestClient, sheets: [Sheet], id: Str) {
 
   costly.sort_by(it => -it.5)
   costly.truncate(3)
-  :teaching(_, _, listed) = admin.send(Server.exercises.show(id)) else panic("an admin teaches")
-  expect costly == listed.map(it => {
+  expect costly == teaching(admin, id).costliest.map(it => {
     Judgment { point, left, best, .. } = it.judgment
     (Int(point), left.first, left.last, best.map(other => Int(other)), it.trainees, it.total)
   })

@@ -2,14 +2,13 @@ import test_tabs { BrowserTab, css }
 import server/scenarios { TestClient, anonymous, as_user, becomes_true, checkpoint }
 import ../share/line { points_costing }
 import ./authoring { Design }
-import ./exercises
 import ./main { play }
 import ./people
 import ./standings
-import ./helpers/lines { as_it_is, mill_lane, opened }
-import ./helpers/screens { fits, table_rows }
+import ./helpers/lines { as_it_is, longest_line, mill_lane, opened }
+import ./helpers/screens { fits, table_rows, teaching }
 import ./helpers/searches { work, work_as_a_class }
-import ./helpers/users { id_of, invited, joined, mailed_code, signed_in }
+import ./helpers/users { id_of, invited, joined, signed_in }
 
 test "the quickest full credit comes first, ahead of any quicker guess" with scenarios, test_tabs {
   play(() => {
@@ -95,8 +94,7 @@ test "under Method, places go by minutes lost, and equal losses share one"
 }
 
 fn placings(instructor: TestClient, id: Str) -> List<(Text, Int?, Tenths)> {
-  :teaching(_, found, _) = instructor.send(Server.exercises.show(id)) else panic("they teach")
-  found.scores.map(it => (copy it.name, it.place, it.lost))
+  teaching(instructor, id).results.scores.map(it => (copy it.name, it.place, it.lost))
 }
 
 test "the same work has the same losses under Minutes spent, and other places" with scenarios {
@@ -166,8 +164,7 @@ test "a long name and the largest figures don't push the bars out of sight"
   set_time_limit(2m)
   play(() => {
     (ines, ann) = (signed_in("admin"), joined("w".repeat(64)))
-    points = points_costing(List.filled(20, 480))
-    id = opened(ines, Design { ..mill_lane(broken: 0, ranking: :method), points })
+    id = opened(ines, longest_line(0, minutes: 480, ranking: :method))
     work(ann, id, List.filled_by(20, point => point), named: 1)
     tab = ines.open_tab("/exercises/{id}")
     for width in [390, 800, 991] { expect_bars(tab, width, false) }
@@ -177,21 +174,12 @@ test "a long name and the largest figures don't push the bars out of sight"
 
 // ## Namesakes
 
-fn ann_lee(mailbox: Str) -> TestClient { joined_as("Ann Lee", mailbox) }
-
-// Joins from this mailbox at example.com.
-fn joined_as(name: Str, mailbox: Str) -> TestClient {
-  (email, since) = ("{mailbox}@example.com", checkpoint())
-  anonymous().send(Server.account.join(name, email, "a-password", none))
-  joining = Server.account.join(name, email, "a-password", mailed_code(mailbox, since))
-  as_user(mailbox).with_login(anonymous().post_call(joining))
-}
-
 test "instructors tell namesakes apart by their addresses, and trainees are sent neither"
     with scenarios, test_tabs {
   set_time_limit(2m)
   play(() => {
-    (ines, ann, lee) = (signed_in("admin"), ann_lee("ann"), ann_lee("lee"))
+    ines = signed_in("admin")
+    (ann, lee) = (joined("ann", name: "Ann Lee"), joined("lee", name: "Ann Lee"))
     id = opened(ines, mill_lane())
     work(lee, id, [], named: 0)
     work(ann, id, [3, 2], named: 3)
@@ -238,7 +226,7 @@ test "all of a long address can be read on a phone" with scenarios, test_tabs {
   play(() => {
     (ines, mailbox) = (signed_in("admin"), "w".repeat(64))
     id = opened(ines, mill_lane())
-    work(ann_lee(mailbox), id, [3, 2], named: 3)
+    work(joined(mailbox, name: "Ann Lee"), id, [3, 2], named: 3)
     tab = ines.open_tab("/")
     tab.resize(360, 800)
     for path in ["exercises/{id}", "exercises/{id}/trainees/{id_of(ines, mailbox)}", "standings"] {
@@ -259,11 +247,11 @@ test "those who tie are in alphabetical order, and a name never beats a better r
     ines = signed_in("admin")
     id = opened(ines, mill_lane())
     for i, name in ["Zed", "Émile", "de Vries", "Bob", "ann"] {
-      work(joined_as(name, "t{i}"), id, [3, 1, 2], named: 3)
+      work(joined("t{i}", name: name), id, [3, 1, 2], named: 3)
     }
 
     has_yan = each(false, true)
-    if has_yan { work(joined_as("Yan", "yan"), id, [3, 2], named: 3) }
+    if has_yan { work(joined("yan", name: "Yan"), id, [3, 2], named: 3) }
     var comparison = List<Text>(), standings = List<Text>()
     if has_yan {
       comparison.push("Yan yan@example.com | 1 | Full credit | 2 | 0 min | 34 min | 13.0 min")
@@ -288,14 +276,13 @@ test "names that differ only in case or accents keep one order, whoever starts w
   play(() => {
     ines = signed_in("admin")
     names: List<Text> = ["émile", "Emile", "E\u{301}MILE", " emile", "Emile"]
-    trainees = List.filled_by(names.size, i => joined_as(names[i], "t{i}"))
+    trainees = List.filled_by(names.size, i => joined("t{i}", name: names[i]))
     in_order = List.filled_by(names.size, i => id_of(ines, "t{i}"))
     (first, second) = (opened(ines, mill_lane()), opened(ines, mill_lane()))
     for trainee in trainees.reversed() { work(trainee, first, [0]) }
     work(trainees[3], second, [0])
 
-    :teaching(_, found, _) = ines.send(Server.exercises.show(first)) else panic("they teach")
-    expect found.scores.map(it => copy it.trainee_id) == in_order
+    expect teaching(ines, first).results.scores.map(it => copy it.trainee_id) == in_order
     expect ines.send(Server.standings.list()).map(it => copy it.trainee_id) == in_order
   })
 }

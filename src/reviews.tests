@@ -3,7 +3,7 @@ import server/scenarios { becomes_true }
 import ../share/line { max_points, points_costing }
 import ./authoring { Design }
 import ./main { play }
-import ./helpers/lines { mill_lane, opened }
+import ./helpers/lines { longest_line, mill_lane, opened }
 import ./helpers/screens { fits, losses_shown, totals_shown }
 import ./helpers/searches { test_on_page, work }
 import ./helpers/users { invited, joined, signed_in }
@@ -82,12 +82,7 @@ test "closing an exercise shows the break to a trainee who is still working"
 
 test "the longest and costliest line can be tested from end to end" with scenarios, test_tabs {
   play(() => {
-    longest = Design {
-      ..mill_lane(broken: 1),
-      points: points_costing(List.filled(max_points, 480)),
-    }
-
-    (id, ann) = (opened(signed_in("admin"), longest), joined("ann"))
+    (id, ann) = (opened(signed_in("admin"), longest_line(1, minutes: 480)), joined("ann"))
     for point in 0..max_points { work(ann, id, [point]) }
     work(ann, id, [], named: max_points)
 
@@ -181,7 +176,7 @@ test "a walk along the longest line loses 49.9 minutes, and no figure is cut off
     with scenarios, test_tabs {
   set_time_limit(2m)
   play(() => {
-    var design = Design { ..mill_lane(broken: 18), points: points_costing(List.filled(20, 5)) }
+    var design = longest_line(18)
     if each(false, true) {
       design.points[0].name = "W".repeat(30)
       design.points[9].name = "M".repeat(30)

@@ -10,12 +10,12 @@ import ./people
 import ./results
 import ./standings
 import ./helpers/lines { mill_lane, opened }
+import ./helpers/screens { teaching }
 import ./helpers/searches { expect_no_work, readings_of, work }
 import ./helpers/users { invited, joined, signed_in }
 
 fn comparison(instructor: TestClient, id: Str) -> List<Text> {
-  :teaching(_, found, _) =
-    instructor.send(Server.exercises.show(id)) else panic("they're a trainee")
+  found = teaching(instructor, id).results
   found.scores.map(it => "{it.name}: {it.outcome.name}, {it.minutes} min, place {it.place else 0}")
 }
 

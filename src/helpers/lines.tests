@@ -2,7 +2,7 @@
 import calls { Seen }
 import server/scenarios { TestClient }
 import ../../share/exercise { Ranking }
-import ../../share/line { points_costing }
+import ../../share/line { max_points, points_costing }
 import ../authoring { Authored, Design }
 
 // Every set of these points adds up to different minutes. Unless you say otherwise, the break is in
@@ -14,6 +14,14 @@ pub fn mill_lane(broken: Size = 3, ranking: Ranking = :minutes_spent) -> Design 
     points: points_costing([4, 8, 32, 2, 16]),
     broken,
     ranking,
+  }
+}
+
+// Has as many points as a line may, which all cost the same.
+pub fn longest_line(broken: Size, minutes: Int = 5, ranking: Ranking = :minutes_spent) -> Design {
+  Design {
+    ..mill_lane(broken: broken, ranking: ranking),
+    points: points_costing(List.filled(max_points, minutes)),
   }
 }
 

@@ -1,5 +1,18 @@
 // Reads back what a screen shows.
 import test_tabs { BrowserTab, css }
+import server/scenarios { TestClient }
+import ../debrief { CostlyChoice }
+import ../exercises
+import ../results { Results }
+
+pub data Teaching { results: Results, costliest: List<CostlyChoice> }
+
+// What an instructor is sent for an exercise's screen.
+pub fn teaching(instructor: TestClient, id: Str) -> Teaching {
+  :teaching(_, results, costliest) =
+    instructor.send(Server.exercises.show(id)) else panic("they're a trainee")
+  Teaching { results, costliest }
+}
 
 pub fn table_rows(tab: BrowserTab, within: Str = "main") -> List<Text> {
   List.filled_by(tab.count(css("{within} tbody tr")), i => {
