@@ -3,7 +3,9 @@ import server/scenarios { TestClient, becomes_true, kill, start, wait }
 import ../share/line { points_costing }
 import ./exercises
 import ./main { play, play_on }
-import ./helpers/editor { copy_in_editor, editor, save_and_share, two_editors, while_away }
+import ./helpers/editor {
+  Change, copy_in_editor, editor, make_changes, save_and_share, two_editors, while_away,
+}
 import ./helpers/lines { as_it_is, line_named, mill_lane, opened }
 import ./helpers/screens { losses_shown, table_rows }
 import ./helpers/searches { work }
@@ -435,20 +437,6 @@ test "a line that's being laid out lasts through a reload" with scenarios, test_
   })
 }
 
-type Editing = retitle | add_point | remove_point | change_kind | change_cost | move_break | rerank
-
-fn make_edit(tab: BrowserTab, editing: Editing) {
-  match editing {
-    :retitle => tab.type("Title", "Mill Road")
-    :add_point => tab.click("Add a point")
-    :remove_point => tab.click("Remove point 1")
-    :change_kind => tab.type("Kind of point 1", "Manhole")
-    :change_cost => tab.type("Minutes at point 1", "99")
-    :move_break => tab.click("Stretch A")
-    :rerank => tab.type("Ranked by", "Method")
-  }
-}
-
 fn form_contents(tab: BrowserTab) -> List<Text> {
   var contents = tab.texts(css(".broken .tag")) + [tab.value("Title"), tab.value("Ranked by")]
   for number in 1..=tab.count(css(".point")) {
@@ -465,10 +453,22 @@ type Leaving = reload | link_and_back | close_tab
 test "every kind of edit is still there after every way of leaving the editor"
     with scenarios, test_tabs {
   set_time_limit(5m)
+
+  // Each kind of control, with what's typed in it, or none if it's pressed.
+  controls: List<(Text, Text?)> = [
+    ("Title", "Mill Road"),
+    ("Add a point", none),
+    ("Remove point 1", none),
+    ("Kind of point 1", "Manhole"),
+    ("Minutes at point 1", "99"),
+    ("Stretch A", none),
+    ("Ranked by", "Method"),
+  ]
   play(() => {
     ines = signed_in("admin")
     var tab = editor(ines, each(true, false))
-    make_edit(tab, Editing.all[each(0..Editing.all.size)])
+    (control, entry) = controls[each(0..controls.size)]
+    if entry is some(text) { tab.type(control, text) } else { tab.click(control) }
     (address, contents) = (tab.address(), form_contents(tab))
     match Leaving.all[each(0..Leaving.all.size)] {
       :reload => tab.reload()
@@ -490,7 +490,7 @@ test "saving, canceling or signing out leaves no break on the device" with scena
   set_time_limit(2m)
   play(() => {
     tab = editor(signed_in("admin"), each(true, false))
-    make_edit(tab, :move_break)
+    tab.click("Stretch A")
     wait(5s)
     expect not tab.stored_keys(:unsent).is_empty()
     ending = each("Save draft", "Cancel", "Account")
@@ -520,20 +520,11 @@ test "what was typed can still be read after a colleague deletes the draft"
 
 // ## Two instructors in the editor at once
 
-fn add_points(tab: BrowserTab, count: Int) {
-  for _ in 0..count {
-    tab.click("Add a point")
-    number = tab.count(css(".point"))
-    tab.type("Name of point {number}", "P{number}")
-    tab.type("Minutes at point {number}", "5")
-  }
-}
-
 test "a line that two instructors have made too long is still drawn" with scenarios, test_tabs {
   set_time_limit(2m)
   play(() => {
     (mine, theirs) = two_editors()
-    for tab in [mine, theirs] { add_points(tab, 11) }
+    for tab in [mine, theirs] { make_changes(tab, List.filled(11, Change.add)) }
     save_and_share(theirs)
     expect mine.is_visible("27 of 20 points") and mine.texts(css(".tag"))[25..] == ["Z", "AA", "AB"]
   })
@@ -551,24 +542,21 @@ test "the editor asks for the break again if a colleague removes its stretch"
   })
 }
 
-type Reshaping = longest | shortest | without_last | break_at_house
-
-fn reshape(tab: BrowserTab, reshaping: Reshaping) {
-  match reshaping {
-    :longest => add_points(tab, 15)
-    :shortest => for _ in 0..4 { tab.click("Remove point 1") }
-    :without_last => tab.click("Remove point 5")
-    :break_at_house => tab.click("Stretch F")
-  }
-}
-
 test "however two instructors reshape a line, the editor says just what it draws"
     with scenarios, test_tabs {
   set_time_limit(5m)
+
+  // The longest line, the shortest, one without its last point, and one with its break at the
+  // house.
+  shapes: List<List<Change>> = [
+    List.filled(15, Change.add),
+    List.filled(4, Change.remove(0)),
+    [:remove(4)],
+    [:move_break(5)],
+  ]
   play(() => {
     (mine, theirs) = two_editors()
-    reshape(mine, Reshaping.all[each(0..Reshaping.all.size)])
-    reshape(theirs, Reshaping.all[each(0..Reshaping.all.size)])
+    for tab in [mine, theirs] { make_changes(tab, shapes[each(0..shapes.size)]) }
     save_and_share(theirs)
 
     // Between them they may have removed every point.
@@ -721,31 +709,7 @@ test "a colleague's break isn't carried over to a template's points unseen"
   })
 }
 
-// A point's number, or a stretch's, which wraps round if the line is shorter.
-type Nth = Int where 0 <= it <= 5
-type Change = remove(Nth) | recost(Nth) | move_down(Nth) | hide(Nth) | add
 type Changes = List<Change> where 1 <= it.size <= 2
-
-// What's typed includes `mark`, so that two instructors never type the same.
-fn make_changes(tab: BrowserTab, changes: [Change], mark: Int) {
-  for i, change in changes {
-    size = tab.count(css(".point"))
-    match change {
-      :remove(nth) => tab.click("Remove point {nth % size + 1}")
-      :recost(nth) => tab.type("Minutes at point {nth % size + 1}", "{mark}")
-      :move_down(nth) => {
-        tab.click("Move {tab.value("Name of point {nth % (size - 1) + 1}")}")
-        for key in ["down", "enter"] { tab.press(key) }
-      }
-      :hide(nth) => tab.click("Stretch {Char(u8('A' + nth % (size + 1)))}")
-      :add => {
-        tab.click("Add a point")
-        tab.type("Name of point {size + 1}", "N{mark + i}")
-        tab.type("Minutes at point {size + 1}", "5")
-      }
-    }
-  }
-}
 
 // Like `break_shown`, without the letter.
 fn place_shown(tab: BrowserTab) -> Text? { break_shown(tab).map(it => Text(it["A, ".size..])) }
@@ -765,8 +729,8 @@ fn answer_questions(tab: BrowserTab, answer: Str) {
 // Returns where the break ends up.
 fn meet(hers: [Change], his: [Change], is_left: Bool, keeps_mine: Bool) -> Text? {
   (mine, theirs) = two_editors()
-  make_changes(mine, hers, 50)
-  make_changes(theirs, his, 60)
+  make_changes(mine, hers, mark: 50)
+  make_changes(theirs, his, mark: 60)
   (her_place, his_place) = (place_shown(mine), place_shown(theirs))
   if is_left { while_away(mine, () => save_and_share(theirs)) } else { save_and_share(theirs) }
 
@@ -809,17 +773,17 @@ test "the break goes by whoever moved it, and stays between the same points"
   cases: List<(Changes, Changes, Bool, Text)> = [
     ([:remove(0)], [:remove(1)], true, "P3 and P4"),
     ([:remove(2)], [:remove(3)], true, "P2 and P5"),
-    ([:remove(1)], [:hide(4)], true, "P3 and P4"),
-    ([:remove(1)], [:hide(4)], false, "P4 and P5"),
-    ([:remove(0)], [:hide(1)], false, "the exchange and P2"),
-    ([:remove(0)], [:hide(2)], true, "P2 and P3"),
-    ([:remove(3)], [:hide(0)], true, "the exchange and P1"),
-    ([:hide(0)], [:remove(3)], false, "the exchange and P1"),
-    ([:hide(4)], [:remove(0)], true, "P4 and P5"),
-    ([:hide(4)], [:remove(0)], false, "P3 and P4"),
-    ([:hide(2)], [:remove(0)], true, "P2 and P3"),
-    ([:remove(1), :hide(3)], [:remove(0)], true, "P4 and P5"),
-    ([:hide(5)], [:add], true, "P5 and N60"),
+    ([:remove(1)], [:move_break(4)], true, "P3 and P4"),
+    ([:remove(1)], [:move_break(4)], false, "P4 and P5"),
+    ([:remove(0)], [:move_break(1)], false, "the exchange and P2"),
+    ([:remove(0)], [:move_break(2)], true, "P2 and P3"),
+    ([:remove(3)], [:move_break(0)], true, "the exchange and P1"),
+    ([:move_break(0)], [:remove(3)], false, "the exchange and P1"),
+    ([:move_break(4)], [:remove(0)], true, "P4 and P5"),
+    ([:move_break(4)], [:remove(0)], false, "P3 and P4"),
+    ([:move_break(2)], [:remove(0)], true, "P2 and P3"),
+    ([:remove(1), :move_break(3)], [:remove(0)], true, "P4 and P5"),
+    ([:move_break(5)], [:add], true, "P5 and N60"),
   ]
   play(() => {
     (hers, his, keeps_mine, place) = cases[each(0..cases.size)]

@@ -1,5 +1,5 @@
 // Instructors at work in the editor.
-import test_tabs { BrowserTab }
+import test_tabs { BrowserTab, css }
 import server/scenarios { TestClient, wait }
 import ../authoring
 import ./lines { mill_lane }
@@ -45,4 +45,31 @@ pub fn while_away(tab: BrowserTab, meanwhile: fn()) {
   tab.click("Exercises")
   meanwhile()
   tab.visit(address)
+}
+
+// A point's or a stretch's number, from 0. It wraps round if the line is shorter.
+pub type Nth = Int where 0 <= it <= 5
+
+// One thing that an instructor does to a line. Tests also draw these at random.
+pub type Change = remove(Nth) | recost(Nth) | move_down(Nth) | move_break(Nth) | add
+
+// A new cost or name includes `mark`, so two instructors with different marks never type the same.
+pub fn make_changes(tab: BrowserTab, changes: [Change], mark: Int = 50) {
+  for i, change in changes {
+    size = tab.count(css(".point"))
+    match change {
+      :remove(nth) => tab.click("Remove point {nth % size + 1}")
+      :recost(nth) => tab.type("Minutes at point {nth % size + 1}", "{mark}")
+      :move_down(nth) => {
+        tab.click("Move {tab.value("Name of point {nth % (size - 1) + 1}")}")
+        for key in ["down", "enter"] { tab.press(key) }
+      }
+      :move_break(nth) => tab.click("Stretch {Char(u8('A' + nth % (size + 1)))}")
+      :add => {
+        tab.click("Add a point")
+        tab.type("Name of point {size + 1}", "N{mark + i}")
+        tab.type("Minutes at point {size + 1}", "5")
+      }
+    }
+  }
 }
