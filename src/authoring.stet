@@ -132,7 +132,7 @@ fn save_draft(edit db: State, id: Str, design: Design) {
   db.breaks.put(id, Private(id, broken))
 }
 
-fn check_design(design: Design) {
+pub fn check_design(design: Design) {
   Design { points, broken, .. } = design
   if broken > points.size {
     fail calls.invalid("Hide the break on one of the line's stretches.")
