@@ -1,6 +1,6 @@
 import calls { Edit }
 import server/access_test { Customer }
-import server/scenarios { Reply, TestClient, anonymous, as_user, checkpoint }
+import server/scenarios { TestClient, anonymous }
 import server/two_worlds { Worlds }
 import ./authoring
 import ./fieldwork

@@ -1,8 +1,7 @@
 import tasks
-import test_tabs { BrowserTab, open_tab }
+import test_tabs { open_tab }
 import server/scenarios {
-  Checkpoint, Reply, TestClient, anonymous, as_user, becomes_true, checkpoint, kill, last_as_reply,
-  set_disk_fault, start, wait,
+  TestClient, anonymous, becomes_true, checkpoint, kill, set_disk_fault, start, wait,
 }
 import ./main { play }
 import ./people

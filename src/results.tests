@@ -1,5 +1,5 @@
 import test_tabs { BrowserTab, css }
-import server/scenarios { TestClient, anonymous, as_user, becomes_true, checkpoint }
+import server/scenarios { TestClient, becomes_true }
 import ../share/line { points_costing }
 import ./authoring { Design }
 import ./main { play }
