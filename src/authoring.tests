@@ -3,6 +3,7 @@ import test_tabs { css }
 import server/scenarios
 import ./exercises
 import ./main { play }
+import ./helpers/editor { copy_in_editor }
 import ./helpers/lines { as_it_is, mill_lane, opened }
 import ./helpers/users { joined, signed_in }
 
@@ -109,5 +110,36 @@ test "a copy is a draft of its own, which can be changed and deleted" with scena
     tab.click("Delete")
     tab.click("Delete it")
     expect tab.address() == "/" and ines.send(Server.exercises.list()).map(it => it.id) == [id]
+  })
+}
+
+test "a copy that's canceled stays as a draft, just as it was made" with scenarios, test_tabs {
+  play(() => {
+    ines = signed_in("admin")
+    id = opened(ines, mill_lane())
+    tab = copy_in_editor(ines, id)
+    tab.type("Title", "Other")
+    tab.click("Cancel")
+    expect tab.address() != "/exercises/{id}" and tab.texts(css("h1")) == ["Mill Lane Draft"]
+    expect tab.is_visible("The break is in stretch D, between P3 and P4.")
+    expect as_it_is(ines, id).value.stage == :open
+  })
+}
+
+test "a trainee gets no form at any editor's address, and no draft at its own"
+    with scenarios, test_tabs {
+  play(() => {
+    id = signed_in("admin").send(Server.authoring.create(mill_lane()))
+    tab = joined("ann").open_tab("/")
+    cases: List<(Text, Text)> = [
+      ("/new", "Only an instructor can lay out an exercise."),
+      ("/exercises/{id}/edit", "You don't have permission to do that."),
+      ("/exercises/{id}/copy", "You don't have permission to do that."),
+      ("/exercises/{id}", "That exercise isn't here. It may have been deleted."),
+    ]
+    for (address, refusal) in cases {
+      tab.visit(address)
+      expect tab.is_visible(refusal) and tab.count(css("form")) == 0
+    }
   })
 }

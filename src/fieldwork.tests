@@ -1,7 +1,7 @@
 import tasks
 import test_tabs { css }
 import server/scenarios { TestClient, kill, start, wait }
-import ./authoring
+import ./authoring { Design }
 import ./exercises
 import ./main { play }
 import ./helpers/lines { as_it_is, mill_lane, opened }
@@ -125,5 +125,15 @@ test "a trainee is told if the exercise closes while their test is on its way"
     ines.send(Server.authoring.close(id))
     wait(5s)
     expect tab.screen().contains("Your instructor has closed this exercise.")
+  })
+}
+
+test "a trainee sees the fault report, if there is one" with scenarios, test_tabs {
+  play(() => {
+    (ines, ann) = (signed_in("admin"), joined("ann"))
+    tab = ann.open_tab("/exercises/{opened(ines, mill_lane())}")
+    expect tab.texts(css(".fault-report")) == ["Fault report: Dead since the storm."]
+    tab.visit("/exercises/{opened(ines, Design { ..mill_lane(), report: "" })}")
+    expect tab.is_visible("Name this stretch") and not tab.screen().contains("Fault report")
   })
 }

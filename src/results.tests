@@ -286,3 +286,21 @@ test "names that differ only in case or accents keep one order, whoever starts w
     expect ines.send(Server.standings.list()).map(it => copy it.trainee_id) == in_order
   })
 }
+
+test "a number in a tied trainee's name goes by its value" with scenarios, test_tabs {
+  play(() => {
+    ines = signed_in("admin")
+    id = opened(ines, mill_lane())
+    for i, name in ["Trainee 10", "Trainee 9", "trainee 2"] {
+      work(joined("t{i}", name: name), id, [3, 2], named: 3)
+    }
+
+    in_order = ["trainee 2 t2", "Trainee 9 t1", "Trainee 10 t0"]
+    tab = ines.open_tab("/exercises/{id}")
+    expect table_rows(tab, within: "#comparison")
+      == in_order.map(who => "{who}@example.com | 1 | Full credit | 2 | 0 min | 34 min | 13.0 min")
+    tab.click("Standings")
+    expect table_rows(tab)
+      == in_order.map(who => "{who}@example.com | 1 | 1 | 0 min | 34 min | 8 min under | -8.0 min")
+  })
+}

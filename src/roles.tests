@@ -1,6 +1,6 @@
 // What happens to someone's saved work when their role changes.
 import tasks
-import test_tabs { css }
+import test_tabs { css, open_tab }
 import server/scenarios { Call, Reply, TestClient, becomes_true }
 import ./authoring
 import ./exercises
@@ -12,7 +12,7 @@ import ./standings
 import ./helpers/lines { mill_lane, opened }
 import ./helpers/screens { teaching }
 import ./helpers/searches { expect_no_work, readings_of, work }
-import ./helpers/users { invited, joined, signed_in }
+import ./helpers/users { invited, joined, sign_in_by_form, signed_in }
 
 fn comparison(instructor: TestClient, id: Str) -> List<Text> {
   found = teaching(instructor, id).results
@@ -88,6 +88,22 @@ test "a trainee who is disabled keeps their results, and can't be withdrawn" wit
     admin.send(Server.people.set_disabled(ann_id, true))
     expect admin.post_call(Server.people.withdraw(ann_id)).status() == 409
     expect comparison(admin, id) == ["ann: full, 34 min, place 1"]
+  })
+}
+
+test "a trainee who is disabled and then enabled goes on with the same password and tests"
+    with scenarios, test_tabs {
+  play(() => {
+    admin = signed_in("admin")
+    id = opened(admin, mill_lane())
+    work(joined("ann"), id, [3])
+    office = admin.open_tab("/people")
+    for verb in ["Disable", "Enable"] { office.click("{verb} ann@example.com") }
+
+    tab = open_tab("/exercises/{id}", browser: "ann's")
+    sign_in_by_form(tab, "ann", "a-password")
+    expect tab.texts(css(".list li > *")) == ["1. P4", "No tone", "2 min"]
+    expect tab.texts(css("output")) == ["2 min"]
   })
 }
 

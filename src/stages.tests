@@ -1,6 +1,7 @@
 // An exercise goes from draft to open to closed, and only a draft can be changed.
 import calls { Edit }
-import server/scenarios
+import test_tabs
+import server/scenarios { wait }
 import ./authoring
 import ./exercises
 import ./main { play }
@@ -44,5 +45,24 @@ test "a draft that a colleague has changed isn't opened, deleted or overwritten 
     expect ines.send(late_edit) fails e and e.code == "changed_elsewhere"
     expect ines.send(Server.authoring.open(seen)) fails e and e.code == "changed_elsewhere"
     expect ines.send(Server.authoring.delete(seen)) fails e and e.code == "changed_elsewhere"
+  })
+}
+
+test "an editor whose draft a colleague opens says so, and keeps what it can't save"
+    with scenarios, test_tabs {
+  play(() => {
+    (ines, (omar, _)) = (signed_in("admin"), invited("omar", :instructor))
+    id = ines.send(Server.authoring.create(mill_lane()))
+    tab = ines.open_tab("/exercises/{id}/edit")
+    tab.type("Title", "Mill Road")
+    omar.send(Server.authoring.open(as_it_is(omar, id)))
+    wait(5s)
+    expect tab.is_visible("This is no longer a draft, so changes can't be saved.")
+    tab.click("Save draft")
+    expect tab.is_visible(
+      "This exercise has been opened, so it can't be changed. Make a copy instead."
+    )
+    expect tab.value("Title") == "Mill Road"
+      and as_it_is(ines, id).value.design.title == "Mill Lane"
   })
 }
