@@ -18,8 +18,8 @@ pub data Design {
   broken: Size,
   ranking: Ranking = :minutes_spent,
 
-  // In an edit, this has the last word on where the break goes. It's never saved, so the form
-  // never finds that a colleague has changed it.
+  // In an edit, this has the last word on where the break goes, as share/placing.stet explains.
+  // It's never saved, so the form never finds that a colleague has changed it.
   placing: Placing? = none,
 }
 
@@ -70,16 +70,16 @@ export mutation create(_: Staff, edit db: State, edit tx: Tx, design: Design) ->
 }
 
 export mutation update(staff: Staff, edit db: State, id: Text, change: Edit<Design>) -> Design {
-  saved = load(db, staff, id)
-  if saved.stage != :draft {
+  current = load(db, staff, id)
+  if current.stage != :draft {
     fail calls.invalid(
       "This exercise has been opened, so it can't be changed. Make a copy instead."
     )
   }
 
-  var design = change.over(saved.design)
+  var design = change.over(current.design)
   if design.placing.take() is some(placing) {
-    theirs = Place.on(saved.design.points, saved.design.broken)
+    theirs = Place.on(current.design.points, current.design.broken)
     design.broken = placing.stretch_on(design.points, design.broken, theirs)
   }
 
