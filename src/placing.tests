@@ -4,7 +4,12 @@ import server/scenarios
 import ./main { play }
 import ./helpers/editor { Change, make_changes, save_and_share, two_editors, while_away }
 
-fn is_stopped(tab: BrowserTab) -> Bool { tab.screen().contains("has changed since you opened it") }
+// The form's own stop and the editor's both have to give these words, where `StoppedSave` draws
+// them.
+fn is_stopped(tab: BrowserTab) -> Bool {
+  words = "That wasn't saved, because this has changed since you opened it. Please check it and try again."
+  tab.texts(css(".stopped-save p")).any(it => it.starts_with(words))
+}
 
 fn point_names(tab: BrowserTab) -> Text {
   tab.texts(css(".stop b")).filter(name => name != "Exchange" and name != "House").join(" ")

@@ -7,40 +7,32 @@ import ../../share/line { Kind, Point, Points, max_points }
 import ../../share/placing { Place }
 import ../../src/authoring { Design }
 import ./diagram { Diagram, Skyline, StretchButton }
-import ./hiding
+import ./form_placing { change_points, place_of_break, put_break, sketch }
 import ./layout { Field }
 import ./templates { Template }
 import ./wording { between, letter }
 
-pub view DesignFields(edit design: Draft<Design>, saved: Place? = none) {
-  live points = hiding.sketch(@design)
-  live chosen = hiding.chosen(@design, saved)
-
-  // Changes the points, and then has the break in `stretch`. That isn't a choice of its place, so
-  // a save that was going to be stopped still is.
-  fn reshape(stretch: Size?, change: fn()) {
-    was_settled = hiding.is_settled(@design, saved)
-    change()
-    if stretch is some(it) { hiding.choose(edit @design, saved, it) }
-    if not was_settled { @design.placing.switch(false) }
-  }
+// `theirs` is where the saved draft has the break, if there is one (share/placing.stet).
+pub view DesignFields(edit design: Draft<Design>, theirs: Place? = none) {
+  live points = sketch(@design)
+  live broken = place_of_break(@design, theirs)?.stretch
 
   // The break stays on the same length of cable, though that may now have another letter.
   fn remove_point(index: Int) {
-    stretch = @chosen.map(it => if it > index { it - 1 } else { it })
-    reshape(stretch, () => { _ = @design.points.remove(index) })
+    stretch = @broken.map(it => if it > index { it - 1 } else { it })
+    change_points(edit @design, theirs, stretch, rows => { _ = rows.remove(index) })
   }
 
   fn move_point(move: sortable.Move<Int>) {
-    reshape(@chosen, () => {
-      moved = @design.points.remove(move.from.index)
-      @design.points.insert(move.to.index, moved)
+    change_points(edit @design, theirs, @broken, rows => {
+      moved = rows.remove(move.from.index)
+      rows.insert(move.to.index, moved)
     })
   }
 
   fn add_point() {
-    reshape(@chosen, () => {
-      edit point = @design.points.add()
+    change_points(edit @design, theirs, @broken, rows => {
+      edit point = rows.add()
       point.id.set(new_id())
       point.kind.set(:pole)
     })
@@ -48,7 +40,9 @@ pub view DesignFields(edit design: Draft<Design>, saved: Place? = none) {
 
   // With a template's own ids, its points could be taken for the ones that were removed.
   fn start_from(template: Points) {
-    reshape(@chosen, () => @design.points.set(template.map(it => Point { ..it, id: new_id() })))
+    change_points(edit @design, theirs, @broken, rows => {
+      rows.set(template.map(it => Point { ..it, id: new_id() }))
+    })
   }
 
   <div class="about">
@@ -98,9 +92,9 @@ pub view DesignFields(edit design: Draft<Design>, saved: Place? = none) {
   if not @points.is_empty() {
     <BreakField
       points={@points}
-      chosen={@chosen}
-      broken={edit @design.broken}
-      on.choose={hiding.choose(edit @design, saved, value)}
+      broken={@broken}
+      field={edit @design.broken}
+      on.choose={put_break(edit @design, theirs, value)}
     />
   }
 }
@@ -170,12 +164,12 @@ view PointFields(edit point: Draft<Point>, number: Int, on.remove) {
   </div>
 }
 
-view BreakField(points: [Point], chosen: Size?, edit broken: Draft<Size>, on.choose: Size) {
+view BreakField(points: [Point], broken: Size?, edit field: Draft<Size>, on.choose: Size) {
   <div class="row">
     <hgroup>
       <h2>"The break"</h2>
-      <p role="status" aria-label="The break's place" tabindex="-1" form-part={edit @broken}>
-        if chosen is some(stretch) {
+      <p role="status" aria-label="The break's place" tabindex="-1" form-part={edit @field}>
+        if broken is some(stretch) {
           "It's hidden in stretch {letter(stretch)}, {between(points, stretch)}."
         } else {
           "Choose a stretch's letter to hide the break there."
@@ -187,12 +181,12 @@ view BreakField(points: [Point], chosen: Size?, edit broken: Draft<Size>, on.cho
     </button>
   </div>
   <div class="drawing">
-    <Diagram points={points} broken={chosen}>
+    <Diagram points={points} broken={broken}>
       view tag(stretch) {
         <StretchButton
           points={points}
           stretch={stretch}
-          is_chosen={chosen == stretch}
+          is_chosen={broken == stretch}
           on.click={on.choose(stretch)}
         />
       }

@@ -1,2 +1,1 @@
-form, .alert.danger { max-width: none }
-.question { display: grid; gap: 0.5rem; overflow-wrap: anywhere }
+form { max-width: none }

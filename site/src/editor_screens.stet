@@ -2,16 +2,13 @@
 import calls { Edit }
 import drafts
 import editing { Draft }
-import notices { Notices }
 import router
-import ../../share/line { Point }
 import ../../share/placing { Ends, Place }
 import ../../src/account
 import ../../src/authoring { Design }
 import ./design_fields { DesignFields }
-import ./hiding
+import ./form_placing { StoppedSave, stop_if_due }
 import ./layout { Shell }
-import ./wording { between, letter }
 
 view NewExercise() at "/new" in Shell {
   live is_instructor = await Server.account.is_instructor()
@@ -69,19 +66,11 @@ view EditExercise(id: Text) at "/exercises/{id}/edit" in Shell {
   live authored = await Server.authoring.one(id)
   var draft = Draft.of(@authored.design)
   live editor = editor_screen()
-  live saved = Place.on(@authored.design.points, @authored.design.broken)
-  live points = hiding.sketch(@draft)
-  live place = hiding.chosen(@draft, @saved).map(stretch => Place.on(@points, stretch))
+  live theirs = Place.on(@authored.design.points, @authored.design.broken)
   var shown: Ends? = none  // by the last save that was stopped
 
-  // The form doesn't know when a merge has moved the break, so it may have let this press through.
   fn save(change: Edit<Design>) {
-    if @place is some(place) and place.ends != @shown and not hiding.is_settled(@draft, @saved) {
-      fail calls.invalid(
-        "That wasn't saved, because this has changed since you opened it. Please check it and try again."
-      ).with_code("changed_elsewhere")
-    }
-
+    stop_if_due(@draft, @theirs, @shown)
     _ = await Server.authoring.update(id, change)
   }
 
@@ -100,34 +89,11 @@ view EditExercise(id: Text) at "/exercises/{id}/edit" in Shell {
       }
     >
       <drafts.Autosave name="exercise"/>
-      <DesignFields design={edit @draft} saved={@saved}/>
+      <DesignFields design={edit @draft} theirs={@theirs}/>
       <Buttons on.cancel={@editor.leave("/exercises/{id}")}/>
-      <StoppedSave points={@points} place={@place} on.show={@shown = value}/>
+      <StoppedSave design={@draft} theirs={@theirs} on.show={@shown = value}/>
     </form>
   </main>
-}
-
-// Says that a colleague has changed the draft, and where that leaves the break. The questions about
-// clashing edits come here too, since their fields may be a screen away.
-view StoppedSave(points: [Point], place: Place?, on.show: Ends?) {
-  <Notices class="stopped-save stack">
-    view show(notice) {
-      if notice.kind != :changed_elsewhere { return }
-      if notice.field is none {
-        <p class="alert danger" on.mount={on.show(place?.ends)}>
-          {notice.text}
-          if place?.stretch is some(stretch) {
-            " The break will be in stretch {letter(stretch)}, {between(points, stretch)}."
-          }
-        </p>
-      } else if not notice.choices.is_empty() {
-        <div class="alert danger question">
-          <p>{notice.text}</p>
-          <div class="row"><notices.Buttons notice={notice}/></div>
-        </div>
-      }
-    }
-  </Notices>
 }
 
 // A form erases only the edit that it's showing. Its screen can have others, from a closed tab or
