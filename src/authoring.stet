@@ -4,7 +4,7 @@ import unicode
 import server/backend { Staff, Tx, User }
 import server/private_rows { Private }
 import ../share/exercise { Ranking, Report, Stage, Title }
-import ../share/line { Point, Points }
+import ../share/line { Point, Points, look_alike_names }
 import ../share/placing { Place, Placing }
 import ./access
 import ./record
@@ -143,7 +143,7 @@ pub fn check_design(design: Design) {
   }
 
   if Set.of(points.map(point => as_read(point.name))).size < points.size {
-    fail calls.invalid("Give each point a different name, so that trainees can tell them apart.")
+    fail calls.invalid(look_alike_names)
   }
 }
 

@@ -3,6 +3,7 @@ import calls
 import icons { Icon }
 import router
 import widgets/dialog
+import ../../share/line { look_alike_names }
 import ../../src/authoring { Authored }
 import ../../src/debrief { CostlyChoice }
 import ../../src/results { Results }
@@ -76,8 +77,10 @@ view Buttons(authored: Authored, has_work: Bool) {
 
   fn make_copy() {
     id = await Server.authoring.create(authored.design) catch error {
-      if error.kind is :invalid { return router.push("/exercises/{authored.id}/copy") }
-      fail error
+      if error.message != look_alike_names { fail error }
+
+      // An earlier release allowed names that now count as the same. RenameToCopy has them changed.
+      return router.push("/exercises/{authored.id}/copy")
     }
 
     router.push("/exercises/{id}/edit")
