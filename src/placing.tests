@@ -8,7 +8,7 @@ import ./helpers/editor { Change, make_changes, save_and_share, two_editors, whi
 // them.
 fn is_stopped(tab: BrowserTab) -> Bool {
   words = "That wasn't saved, because this has changed since you opened it. Please check it and try again."
-  tab.texts(css(".stopped-save p")).any(it => it.starts_with(words))
+  tab.texts(css(".own-reasons p")).any(it => it.starts_with(words))
 }
 
 fn point_names(tab: BrowserTab) -> Text {

@@ -2,10 +2,11 @@
 // that first. `theirs` is none in the form for a new exercise, which no colleague can change.
 import calls
 import editing { Draft }
-import notices { Notices }
+import notices
 import ../../share/line { Point, Points }
 import ../../share/placing { Ends, Place, Placing }
 import ../../src/authoring { Design }
+import ./refusals { OwnReasons }
 import ./wording { between, letter }
 
 // ## Noting where the break is put
@@ -88,7 +89,7 @@ pub view StoppedSave(design: Draft<Design>, theirs: Place, on.show: Ends?) {
   live points = sketch(design)
   live place = place_of_break(design, theirs)
 
-  <Notices class="stopped-save stack">
+  <OwnReasons>
     view show(notice) {
       if notice.kind != :changed_elsewhere { return }
       if notice.field is none {
@@ -105,5 +106,5 @@ pub view StoppedSave(design: Draft<Design>, theirs: Place, on.show: Ends?) {
         </div>
       }
     }
-  </Notices>
+  </OwnReasons>
 }

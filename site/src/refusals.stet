@@ -1,7 +1,7 @@
 // Brings the reason for a refused form into sight. Stet scrolls to a refused field, but not to the
 // message under it, nor to all of a view of notices.
 import browser
-import notices
+import notices { Notice, Notices }
 
 // Goes once in the layout.
 pub view ShowRefusals() {
@@ -19,13 +19,16 @@ pub view ShowRefusals() {
   task follow_presses { document.on_submit(_ => show_reason(), capture: true) }
 }
 
+// For a form that draws some reasons itself. These come into sight ahead of its fields' messages,
+// which may only be marking what has changed.
+pub view OwnReasons(show: view(Notice)) { <Notices class="own-reasons stack" show={show}/> }
+
 action show_reason() {
   restart if running
 
   _ = await Window.next_frame()  // By then the last press's messages have gone.
 
-  // A stopped save also marks the fields that have changed, but those aren't its reason.
-  reason = document.query_selector(".stopped-save")
+  reason = document.query_selector(".own-reasons")
     else document.query_selector(".field-error, .form-error")
     else return
   reason.scroll_into_view(block: :nearest)
