@@ -23,4 +23,5 @@ pub data Point { key id: Int, name: PointName, kind: Kind, minutes: Minutes }
 pub type Points = List<Point> where 1 <= it.size <= max_points, "A line has 1 to 20 test points."
 
 // The server refuses a line with this, and the page knows that refusal by it.
-pub const look_alike_names = "Give each point a different name, so that trainees can tell them apart."
+pub const look_alike_names =
+  "Give each point a different name, so that trainees can tell them apart."

@@ -5,12 +5,14 @@ import ../share/line { Point }
 import ./access
 import ./authoring { Authored }
 import ./debrief { CostlyChoice }
+import ./losses
 import ./record
 import ./results { Results }
 import ./reviews { Review }
 import ./roles { Role }
 import ./search { Reading }
-import ./state { Exercise, State }
+import ./solutions { Solution }
+import ./state { Attempt, Exercise, State }
 import ./steps
 
 // How a search measures up, by its exercise's ranking. `over_par` is negative if it beat par.
@@ -101,36 +103,39 @@ fn card(db: State, user: User, id: Str, saved: Exercise) -> Listed {
   claim if succeeds { result.progress.is_of(db, id, user) }
   claim if succeeds { result.has_par_of(db, user) }
 
-  review = reviews.find(db, user, id, access.own_attempt(db, user, id))
+  solution = solutions.find(db, user, id, saved)
+  progress = if access.is_instructor(user) {
+    class_progress(access.attempts(db, user, id))
+  } else {
+    own_progress(saved, access.own_attempt(db, user, id), solution)
+  }
+
   Listed {
     id,
     title: saved.title,
     points: saved.points,
     stage: saved.stage,
-    par_minutes: review?.par_minutes,
-    progress: progress(db, user, id, saved, review),
+    par_minutes: solution?.par_minutes,
+    progress,
   }
 }
 
-fn progress(db: State, user: User, id: Str, saved: Exercise, review: Review?) -> Progress {
-  if access.is_instructor(user) {
-    attempts = access.attempts(db, user, id)
-    return :class(attempts.size, attempts.count(((_, attempt)) => attempt.named is not none))
-  }
-
-  own = access.own_attempt(db, user, id)
-  outcome = reviews.outcome(saved, own, access.broken_stretch(db, user, id))
-  measure = if review is some(found) { measure_of(found) } else { none }
-  :own(outcome, steps.spent(saved.points, own.readings).minutes, measure)
+fn class_progress(attempts: [(Text, Attempt)]) -> Progress {
+  :class(attempts.size, attempts.count(((_, attempt)) => attempt.named is not none))
 }
 
-fn measure_of(review: Review) -> Measure? {
-  match review.ranking {
-    :minutes_spent if review.outcome == :full =>
-      :over_par(review.totals.minutes - review.par_minutes)
-    :method if review.outcome != :not_started => :lost(review.lost)
+// A trainee has no `solution` until their review, and so no measure.
+fn own_progress(saved: Exercise, attempt: Attempt, solution: Solution?) -> Progress {
+  outcome = reviews.outcome(saved, attempt, solution?.broken)
+  minutes = steps.spent(saved.points, attempt.readings).minutes
+  known = solution else return :own(outcome, minutes, none)
+  measure: Measure? = match saved.ranking {
+    :minutes_spent if outcome == :full => :over_par(minutes - known.par_minutes)
+    :method if outcome != :not_started => :lost(losses.total(known.plan, attempt.readings))
     else => none
   }
+
+  :own(outcome, minutes, measure)
 }
 
 // All that a trainee knows while they're looking for the break.

@@ -18,9 +18,9 @@ import ./fieldwork
 import ./par
 import ./people
 import ./results
-import ./reviews
 import ./routes
 import ./secrecy  // so that its claims are proved
+import ./solutions
 import ./state { database }
 
 // Only these can look at a break or at a trainee's tests. This doesn't cover a copy of one.
@@ -35,8 +35,13 @@ claim never uses private_rows.read_as except [
 // Nothing listens for a tone, other than the mutation that charges for it.
 claim never uses access.reading_at except [fieldwork.test_point]
 
-// The best plan, and so any loss or best point, is only worked out for a review or an instructor.
-claim never uses par.best_plan except [reviews.find, results.of_exercise, debrief.costliest_choices]
+// The best plan, and so any loss or best point, is only worked out for someone who may know the
+// break.
+claim never uses par.best_plan except [
+  solutions.find,
+  results.of_exercise,
+  debrief.costliest_choices,
+]
 
 fn main() {
   system.private_file_modes()  // so that this machine's other users can't read what it saves

@@ -7,6 +7,7 @@ import ./losses { Judgment }
 import ./par
 import ./record
 import ./search { Suspects }
+import ./solutions { Solution }
 import ./state { Attempt, Exercise, State }
 import ./steps { Step, Totals }
 
@@ -47,9 +48,7 @@ pub spec fn Review.is_of(self, db: State, id: Text, trainee_id: Text) -> Bool {
 // A review gives away the break, so this returns none while that's hidden from the user.
 pub fn find(db: State, user: User, id: Str, attempt: Attempt) -> Review? {
   saved = access.exercise(db, user, id)
-  broken = try access.broken_stretch(db, user, id)
-  plan = par.best_plan(saved.points)
-  par_steps = plan.route(broken)
+  Solution { broken, plan, par_minutes } = try solutions.find(db, user, id, saved)
   Review {
     title: saved.title,
     ranking: saved.ranking,
@@ -62,8 +61,8 @@ pub fn find(db: State, user: User, id: Str, attempt: Attempt) -> Review? {
     totals: steps.spent(saved.points, attempt.readings),
     lost: losses.total(plan, attempt.readings),
     left: search.suspects(saved.points.size, attempt.readings),
-    par_steps,
-    par_minutes: steps.totals(par_steps).minutes,
+    par_steps: plan.route(broken),
+    par_minutes,
   }
 }
 
