@@ -158,7 +158,11 @@ fn ranked(scores: [Score], ranking: Ranking) -> List<Score> {
   scores
     .map(score => Score { ..score, place: place_of(score, scores, ranking) })
     .sorted_by(
-      score => (Int(score.outcome), score.measure(ranking), tie_order(score.name, score.trainee_id))
+      score => (
+        Int(score.outcome),
+        score.rank_key(ranking),
+        tie_order(score.name, score.trainee_id),
+      )
     )
 }
 
@@ -171,12 +175,12 @@ pub fn tie_order(name: Str, trainee_id: Str) -> (Text, Text) {
 fn place_of(score: Score, scores: [Score], ranking: Ranking) -> Int? {
   if score.outcome != :full { return none }
   1 + scores.count(
-    other => other.outcome == :full and other.measure(ranking) < score.measure(ranking)
+    other => other.outcome == :full and other.rank_key(ranking) < score.rank_key(ranking)
   )
 }
 
-// Less is better.
-fn Score.measure(self, ranking: Ranking) -> Int {
+// What the exercise's ranking compares, in minutes spent or tenths lost. Less is better.
+fn Score.rank_key(self, ranking: Ranking) -> Int {
   match ranking {
     :minutes_spent => @minutes
     :method => @lost.units

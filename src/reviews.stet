@@ -68,11 +68,6 @@ pub fn find(db: State, user: User, id: Str, attempt: Attempt) -> Review? {
 
 // `broken` is only needed once there's a diagnosis.
 pub fn outcome(saved: Exercise, attempt: Attempt, broken: Size?) -> Outcome {
-  claim (result == :full)
-    == (attempt.named is some(stretch)
-      and broken is some(actual)
-      and search.credit(saved.points.size, attempt.readings, stretch, actual) == :full)
-
   claim result == record.outcome_of(saved, attempt, broken)
 
   named = attempt.named else {

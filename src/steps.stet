@@ -28,7 +28,19 @@ pub fn replay(points: [Point], readings: [Reading]) -> List<Step> {
       and step.after.are_left_by(points.size, readings[..i + 1])
   }
 
-  // Nobody is told that a test was a waste if it ruled out a stretch.
+  // The rule, as record.stet has it: a test is wasted just if an earlier one had settled its
+  // result. The totals are proved from this.
+  claim every i, step in result { step.is_wasted == record.was_settled(readings, i) }
+
+  // The review agrees with itself: it says "Nothing new" just where it draws no stretch as ruled
+  // out.
+  claim every i, step in result {
+    step.is_wasted
+      == (suspects(points.size, readings[..i]) == suspects(points.size, readings[..i + 1]))
+  }
+
+  // The harm, which doesn't rely on `was_settled` or `suspects` being right: nobody is told that a
+  // test was a waste if it ruled out a stretch.
   claim every i, step in result {
     every stretch: Int {
       if step.is_wasted and is_possible(stretch, points.size, readings[..i]) {
@@ -36,15 +48,6 @@ pub fn replay(points: [Point], readings: [Reading]) -> List<Step> {
       }
     }
   }
-
-  // A test told them nothing new just if it left the same stretches as the tests before it.
-  claim every i, step in result {
-    step.is_wasted
-      == (suspects(points.size, readings[..i]) == suspects(points.size, readings[..i + 1]))
-  }
-
-  // That's the same as saying that an earlier test had settled its result.
-  claim every i, step in result { step.is_wasted == record.was_settled(readings, i) }
 
   List.filled_by(readings.size, i => {
     Reading { point, has_tone } = readings[i]
