@@ -2,7 +2,8 @@
 // test the user themselves.
 import calls
 import error
-import server/backend { User }
+import server/backend { Staff, User }
+import server/members { Member }
 import server/private_rows
 import ./record
 import ./roles { Role }
@@ -11,9 +12,29 @@ import ./state { Attempt, Exercise, State }
 
 pub fn is_instructor(user: User) -> Bool { user.role >= Role.instructor.rank() }
 
+pub fn is_admin(user: User) -> Bool { user.role >= Role.admin.rank() }
+
+// ## Accounts
+
+pub fn check_is_admin(rank: Int) {
+  if rank < Role.admin.rank() { fail calls.forbidden("You aren't allowed to do that.") }
+}
+
+pub fn check_may_invite(staff: Staff, role: Role) {
+  if role is not :trainee { check_is_admin(staff.role) }
+}
+
+// Whether People offers this account's buttons. server/members makes the same test of each change.
+pub fn may_change_account(staff: Staff, member: Member) -> Bool {
+  member.role < staff.role
+    or (member.role == staff.role and is_admin(User.of_staff(staff)) and member.id != staff.id)
+}
+
 pub fn check_may_join(db: State) {
   if db.joining != :open { fail error.forbidden("You need an invitation to join.") }
 }
+
+// ## Exercises
 
 fn may_see(user: User, saved: Exercise) -> Bool { saved.stage != :draft or is_instructor(user) }
 

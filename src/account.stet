@@ -4,7 +4,6 @@ import server/backend { Password, Session, User }
 import ../share/joining { Joining }
 import ./access
 import ./account_mail
-import ./roles { Role }
 import ./state { database, State }
 
 pub type UserName = state.UserName
@@ -13,8 +12,8 @@ pub fn name_of(db: State, user_id: Str) -> Text { db.names.get(user_id) else "" 
 
 export query my_name(user: User, db: State) -> Text { name_of(db, user.id) }
 
-export query is_instructor(user: User) -> Bool { user.role >= Role.instructor.rank() }
-export query is_admin(user: User) -> Bool { user.role >= Role.admin.rank() }
+export query is_instructor(user: User) -> Bool { access.is_instructor(user) }
+export query is_admin(user: User) -> Bool { access.is_admin(user) }
 
 export query who_may_join(_: User?, db: State) -> Joining by anyone { db.joining }
 

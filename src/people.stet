@@ -8,10 +8,9 @@ import server/backend { After, Staff, Tx }
 import server/members
 import server/password_reset
 import ../share/joining { Joining }
-import ./account
+import ./access
 import ./account { UserName }
 import ./account_mail
-import ./roles
 import ./roles { Role }
 import ./state { database, State }
 
@@ -45,8 +44,7 @@ export query list(staff: Staff) -> List<Person> {
     role: roles.with_rank(member.role),
     is_invited: member.invited,
     is_disabled: member.disabled,
-    may_change: member.role < staff.role
-      or (member.role == staff.role and staff.role >= Role.admin.rank() and member.id != staff.id),
+    may_change: access.may_change_account(staff, member),
   })
 }
 
@@ -54,7 +52,7 @@ export mutation set_joining(_: Staff, edit db: State, edit tx: Tx, choice: Joini
   claim succeeds == (tx.role >= Role.admin.rank())
   claim if succeeds { db.joining == choice }
 
-  roles.check_at_least(tx.role, :admin)
+  access.check_is_admin(tx.role)
   db.joining = choice
 }
 
@@ -70,7 +68,7 @@ data Invitation { name: UserName, email: Text, role: Role }
 
 Invitation is backend.Change {
   fn save(self, staff: Staff, edit db: State, edit tx: Tx) {
-    if @role is not :trainee { roles.check_at_least(staff.role, :admin) }
+    access.check_may_invite(staff, @role)
     member = password_reset.invite(edit tx, @email, members.as_staff(staff), database)
     members.set_role(edit tx, member.id, @role.rank(), members.as_staff(staff), database)
     db.names.put(member.id, @name)
@@ -84,7 +82,7 @@ export mutation withdraw(staff: Staff, edit db: State, edit tx: Tx, id: Text) {
 }
 
 export mutation set_role(staff: Staff, edit _db: State, edit tx: Tx, id: Text, role: Role) {
-  roles.check_at_least(staff.role, :admin)
+  access.check_is_admin(staff.role)
   members.set_role(edit tx, id, role.rank(), members.as_staff(staff), database)
 }
 
