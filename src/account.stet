@@ -18,9 +18,8 @@ export query is_admin(user: User) -> Bool { access.is_admin(user) }
 export query who_may_join(_: User?, db: State) -> Joining by anyone { db.joining }
 
 // The page calls this twice: the first call mails a code, and the second brings it. Without that, a
-// stranger could take someone's address, and be given their records by staff who go by it. The
-// function that's passed last runs in the transaction that adds the user. It can refuse them or
-// save rows.
+// stranger could take someone's address, and instructors go by that to tell trainees apart. The
+// function that's passed last runs in the transaction that adds the user.
 export mutation join(
   edit session: Session,
   name: UserName,

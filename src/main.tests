@@ -24,7 +24,7 @@ pub fn play_on(add_rows: fn(edit state.State), scene: fn()) {
   }, settings: scene_settings(), scene)
 }
 
-// Put any settings that the server needs here, as in "LIMIT=5".
+// Every scene has an admin, and a mail relay whose mail it can read.
 fn scene_settings() -> List<Text> {
   [
     "ADMIN_EMAIL=admin@example.com",
