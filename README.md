@@ -1,26 +1,55 @@
 # Where Is the Break
 
-A web app for training telephone line technicians. An instructor lays out a line from the exchange to a house, gives each test point a cost in minutes, and hides one break. Trainees listen for a dial tone at the points that they choose, and then name the broken stretch. Their review shows what each test ruled out, which told them nothing new, how many minutes each lost against the best choice, and how the best plan would have gone. From then on, the exercise's card shows its par and how they measured up. Instructors follow the searches live, rank them by minutes spent or by method, and see the class's costliest choices.
+This is a web app for training telephone line technicians. An instructor lays out a phone line as a chain of test points, from the exchange to a house, and hides one break in it. Trainees look for the break by listening for a dial tone at the points that they choose. Points before the break have a tone, and points after it don't. Each test costs the minutes that it would take in the field, so the skill is in choosing where to test.
 
-## Starting it
-It's written in Stet, and its tests and `stet run --watch` need Node 22.15 or later. The page's tests need Chromium too.
+The app uses four terms of its own.
+- A **stretch** is the cable between two neighboring points, or between a point and either end of the line. Stretches are lettered from the exchange, starting at A, and the break is in one of them.
+- A trainee finishes by naming a stretch. They earn **full credit** if it's the broken one, and their own tests have ruled out all of the others.
+- **Par** is the number of minutes that the best plan spends on finding this break. The best plan doesn't know where the break is, and takes the fewest minutes on average over all of the stretches. So a lucky trainee can beat par.
+- **Minutes lost** say how good a trainee's choices were, leaving luck out. A test loses the extra minutes that choosing it adds to the search, on average over the stretches that were still possible. The best choice loses none.
 
-    ADMIN_EMAIL=you@example.com ADMIN_PASSWORD=… stet run --watch
+Afterward, each trainee gets a review of what their tests ruled out and what each one lost. Instructors follow the searches as they happen, and compare the trainees. An exercise ranks them either by the minutes that they spent, or by Method, which goes by the minutes that they lost.
 
-Open the address that it prints, sign in as that admin, and press New exercise. Until an admin closes joining, anyone else can join as a trainee, with a code that's mailed to them, and `stet run` prints that mail. Admins make instructors on the People screen, and can demote or disable each other. The server also starts with no settings, but then has no instructor.
+## Trying it
+You need Stet, which the app is written in. Start the server from this folder:
 
-NOTES.md has the rules and the open questions, and REVIEWS.md has the bugs that reviews have found. In the code, start at src/search.stet, src/losses.stet, src/state.stet and src/access.stet. The page is in site/. After a change, run `stet prove --thorough` and `stet test --thorough --scripts`, and `stet accept` if a saved type has changed.
+    ADMIN_EMAIL=ines@example.com ADMIN_PASSWORD=try-this-line stet run
+
+That adds an admin, who is an instructor too, and saves its data in the folder data/. It prints any mail in the terminal instead of sending it.
+
+1. **Lay out an exercise.** Open http://127.0.0.1:8080, and sign in with that email address and password. Press New exercise, type the title Farm line, and press "Start from Country lane". Under "The break", press the letter E, and then press Save draft. The screen says "The break is in stretch E, between Orchard pole and River pole.", and gives par as 107 min.
+2. **Open it.** Press "Open to trainees", and then "Open it".
+3. **Join as a trainee.** Open the same address in a private window, and press "Create an account". Enter ann@example.com, the name Ann and the password dial-tone-please, and press Join. The terminal prints a code under "Your code to join". Enter that, and press Join again.
+4. **Test.** Choose Farm line. Press Test under Orchard pole, and then "Clip on and listen". That takes 25 minutes, and there's a dial tone. Do the same at River pole, which takes 55 minutes and has no tone.
+5. **Diagnose.** Only stretch E lies between those two points. Press E, "Name this stretch" and "That's my diagnosis".
+6. **Read the review.** Ann has full credit, with 80 min spent and 30.9 min lost. Her first test lost 5.9 min, and Chapel pedestal was best. Her second lost 25.0 min, and Dairy cabinet was best. She still beat par, by luck, so her card on the Exercises screen says "27 min under".
+7. **Read the comparison.** Go back to the instructor's window. Ann is in place 1, with full credit, 2 tests, 80 min spent and 30.9 min lost. Her tests are also the class's costliest choices so far: River pole with 25.0 min, and then Orchard pole with 5.9 min.
+
+The Standings screen adds up each trainee's results over all of the exercises. On the People screen, admins make instructors, and can demote or disable each other. The server also starts with no settings, but then has no instructor.
 
 ## Running a graded course
-- Have an admin choose "By invitation only" on People. Any diagnosis shows the break, so otherwise a trainee can look at it from a second account. Accounts that are already there keep working, so disable any that you don't know. The results show each trainee's email address under their name.
-- An invitation outlasts its sender's account. When you disable someone, check People for invitations that they sent. Invite again anyone whose link doesn't arrive or doesn't work.
-- A demoted instructor may work on any open exercise, and may already know its break.
+- Have an admin choose "By invitation only" on People. Until then anyone can join, and since any diagnosis shows the break, a trainee could look at it from a second account. Accounts that are already there keep working, so disable any that you don't know. The results show each trainee's email address under their name.
+- An invitation outlasts its sender's account, even one for a new admin. So when you disable someone, check People for invitations that they sent. People says "invited" even if the mail never arrived or its link can't work, so invite again anyone who can't get in.
+- A demoted instructor may work on any open exercise, for full credit and a place, and may already know its break. A demotion doesn't erase their unsaved edits, which may show it.
 - A copy keeps its original's break, so move it. You're warned before you open a draft that has the same point names and break as an open or closed exercise. Deleting an exercise ends the warning about its break.
 - To grade choices and not luck, set "Ranked by" to Method before you open the exercise. The best choices depend only on the costs, and a review gives some away. There's no warning of that, so change a copy's costs as well as its break.
 - Par depends on where the break is, so don't read it out from your card. A trainee's card has no par or minutes lost until their review.
-- The points on a line need different names. Case, zero-width characters and soft hyphens are ignored, and any run of white space counts as one space. Other look-alikes, such as O and 0, count as different, so avoid those yourself.
+- The points on a line need different names. Case, spaces at either end, zero-width characters and soft hyphens are ignored, and any run of white space counts as one space. Other look-alikes, such as O and 0, count as different, so avoid those yourself.
 
-## What's proved
+## Other known limits
+- The editor's drawing can stop scrolling to follow the break once a point is removed from a long line.
+- A long name doesn't wrap in the standings, so the figures there may need a sideways scroll.
+- A trainee's name or a point's can be invisible, as a lone soft hyphen is. A point can also be called "Exchange" or "House".
+- Opening a draft uses what's saved, and doesn't warn its instructor of their unsaved edits.
+
+## What's proved and what's only tested
+A proved rule holds for every input, and a tested one has only been tried on some. In short:
+- **It's proved** that every saved test has the true result, and that the server never takes back a test or a diagnosis. It's proved that credit, minutes spent and places follow from what's saved. It's also proved that listing, viewing, testing and diagnosing tell a trainee nothing about a draft or another trainee's work. Until their review, those tell them only which side of each tested point the break is on.
+- **It's only tested** that the best plan really is the best, which par and minutes lost rely on. So are most things about accounts, that instructors get what they ask for, and everything on the page.
+
+The rest of this section gives the details, and every gap that's known.
+
+### What's proved
 These rules are about the server. Nothing on the page is proved. "Where the proofs stop", below, has the gaps that several rules share.
 
 Whatever the server saves (src/state.stet and src/rules.stet):
@@ -35,9 +64,9 @@ Testing and diagnosing (src/fieldwork.stet):
 - A trainee who hasn't diagnosed can test any untested point on an open exercise, or name any of its stretches. Every other test or diagnosis is refused.
 - What's saved is the point or the stretch that they asked for, and no other work changes.
 
-Minutes lost (src/losses.stet and src/par.stet). A point's *outlook* is its cost, plus the fewest minutes that are then needed, on average, to find the break.
+Minutes lost (src/losses.stet and src/par.stet). A point's *outlook* is its cost, plus the fewest minutes that are then needed, on average, to find the break. The stretches that are still possible count as equally likely.
 - A test loses the gap between its point's outlook and the best one on offer, rounded up to a tenth of a minute. That's never negative, and it's 0.0 exactly when a test was needed and no other point was better.
-- A test that told nothing new loses its whole cost.
+- A test that told nothing new, because earlier tests had settled its result, loses its whole cost.
 - The point that a review calls best has the best outlook. A tie goes to the more even split, and then to the point nearer the exchange. No point is best exactly when one stretch was left.
 - Luck plays no part. The same point after the same readings gets the same loss and best point, whatever its result.
 
@@ -75,12 +104,12 @@ What's hidden from a trainee (src/secrecy.stet). This covers four calls, with th
 - **A new call could leak a secret.** The compiler checks that only the functions listed in src/main.stet read a break or a trainee's work, or work out the best plan. But any code can still count those records, or compare one with a guess, and an instructor's call could copy the break into something that trainees see. Only the tests would catch those.
 - The proofs trust Stet's store and its sign-in, and take the caller's role as given. They say nothing about timing, or a call that panics.
 
-## What's checked as it runs
+### What's checked as it runs
 - That only an instructor sets someone else's name. This isn't proved, and is checked at each change, as the proved rules on saved data also are.
 - The limits on titles, names, costs and a line's length, as each request is read.
 - Rows that another release saved. A release won't start unless each line has one break, each reading is true, no point is charged twice and each diagnosis is on its line.
 
-## What's only tested
+### What's only tested
 - That the running server gives away no break, draft, email address or other trainee's test through any call, by playing a scene twice with different secrets. That leaves out choosing a password, which those tests can't make up.
 - That a working trainee's page receives no loss or best point, on any screen.
 - That the server agrees with a plain model, and doesn't panic, over made-up lessons (src/record.tests). That includes the counts of who has started, who has diagnosed and who tested each point.
@@ -93,16 +122,21 @@ What's hidden from a trainee (src/secrecy.stet). This covers four calls, with th
 - Everything on the page, including the quickest and average times and a trainee's running total, which it works out itself. That also covers keeping an unsaved line, drawing one that two instructors have changed, where a drawing is scrolled to, what fits in a narrow window, and which address goes with which trainee.
 - Calls made at once, screens that are out of date, lost replies, crashes and restarts.
 
-## Ready-made parts
+## Changing it
+NOTES.md has the rules, and AGENTS.md says where things go. In the code, start at src/search.stet, src/losses.stet, src/state.stet and src/access.stet. The page is in site/.
+
+`stet run --watch` follows your edits. It and the tests need Node 22.15 or later, and the page's tests need Chromium too. After a change, run `stet prove --thorough` and `stet test --thorough --scripts`, and `stet accept` if a saved type has changed. src/walkthrough.tests plays the example above.
+
+### Ready-made parts
 The page uses Stet's look, data_table, sortable, dialog, menus, tooltips, avatar and icons. It leaves two where they might have fitted:
 - zoomable, for a long line. That would shrink the names and buttons to fit, so the line scrolls sideways instead, and runs downward on a phone.
-- data_table, for a trainee's tests and for People. The tests only make sense in the order that they were made, so they're a numbered list. People keeps the starter's list.
+- data_table, for a trainee's tests and for People. The tests only make sense in the order that they were made, so they're a numbered list. People is a plain list too.
 
 ## Putting it online
 Stet's pages are experimental, and `stet doc KNOWN.pages` lists their known bugs.
 
 For a hosting service, run `stet release --verify --target x86_64-linux-gnu` and then `stet deploy docker`, which adds a Dockerfile and out/backup. Ship everything in out/, and give it these settings. `stet doc DEPLOY BACKUPS` has the rest.
-- HOST=0.0.0.0 serves other machines, and PORT is 8080 by default. HOSTS lists the names that people call it by, separated by commas, such as notes.example.com or a router's nas.lan or nas.fritz.box. The server refuses any other, apart from an address or a local name such as localhost.
+- HOST=0.0.0.0 serves other machines, and PORT is 8080 by default. HOSTS lists the names that people call it by, separated by commas, such as training.example.com or a router's nas.lan or nas.fritz.box. The server refuses any other, apart from an address or a local name such as localhost.
 - STET_BEHIND_PROXY=https says that a proxy in front of it handles TLS. With no proxy, as on a local network, set it to `none`. Passwords and cookies then travel unencrypted.
 - DATA is the folder that it saves in, which has to be on a disk that lasts. After the first start, set DATA_THERE=1, so that it won't start empty if that disk is missing. Back it up with `out/backup --from FOLDER --to NEW_FOLDER`, and never with cp.
 - ADMIN_EMAIL and ADMIN_PASSWORD add an admin. Use an address that's yours, since its mail can reset the password. If no admin can sign in, a new address adds another.
