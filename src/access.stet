@@ -1,5 +1,5 @@
-// Who may see and do what. Queries and mutations get their rows from these functions, and don't
-// test the user themselves.
+// Who may see and do what. Queries and mutations ask these functions, and don't test the user
+// themselves.
 import calls
 import error
 import server/backend { Staff, User }
