@@ -7,6 +7,7 @@ import ./exercises
 import ./fieldwork
 import ./record
 import ./roles { Role }
+import ./solutions
 import ./state { Attempt, Exercise, State }
 
 // Whether two stores agree on all that this trainee may know. They may differ in anything else,
@@ -100,6 +101,15 @@ pub fn list_keeps_secrets(one: State, other: State, user: User) -> ProofOnly<Boo
   proof same_members_sorted(seen, other_seen, (newer, older) => newer.0 > older.0)
   prove every (id, _) in seen {
     record.outcome(one, id, user.id) == record.outcome(other, id, user.id)
+  }
+
+  // Each card starts from the same solution, or from none.
+  prove every (id, _) in seen {
+    access.broken_stretch(one, user, id) == access.broken_stretch(other, user, id)
+  }
+
+  prove every (id, saved) in seen {
+    identical(solutions.find(one, user, id, saved), solutions.find(other, user, id, saved))
   }
 
   first = reply(() => exercises.list(user, one))
